@@ -1,0 +1,60 @@
+// Learns from lists of example names, and scores a name by how like them it is.
+import ./chain { Chain, Order }
+import ./letters
+
+const default_order = 3
+
+// A list of examples, and its share of a blend. Only the ratios of the weights matter, and a long
+// list counts no more than a short one of the same weight.
+pub data Style { names: List<Text>, weight: F64 = 1.0 }
+
+// `bad_weight` has the position of the style.
+pub type LearnError = no_examples | bad_weight(Int)
+
+LearnError is Shown {
+  fn text(self) -> Text {
+    match self {
+      :no_examples => "there's no example with a letter in it and a weight above 0"
+      :bad_weight(at) => "the weight of styles[{at}] is negative or isn't finite"
+    }
+  }
+}
+
+pub type Model { chain: Chain }
+
+// Learns from one list. Each letter will depend on up to `order` letters before it, so a higher
+// order stays closer to the examples.
+pub fn Model.learn(names: [Text], order: Order = default_order) -> Model fails LearnError {
+  Model.blend([Style { names }], order)
+}
+
+// Learns from several lists at once.
+pub fn Model.blend(styles: [Style], order: Order = default_order) -> Model fails LearnError {
+  var top_weight = 0.0
+  for at, style in styles {
+    if not style.weight.is_finite() or style.weight < 0.0 { fail :bad_weight(at) }
+    top_weight = max(top_weight, style.weight)
+  }
+
+  var learned = Chain(order), has_learned = false
+  for style in styles {
+    lessons = style.names.map(letters.tidy).filter(has_letter)
+    if lessons.is_empty() or style.weight == 0.0 { continue }
+
+    // Dividing by the top weight keeps the totals finite, however large the weights are.
+    weight = style.weight / top_weight / F64(lessons.size)
+    if weight == 0.0 { continue }
+    for name in lessons { learned.learn(letters.lowered(name), weight) }
+    has_learned = true
+  }
+
+  if not has_learned { fail :no_examples }
+  Model { chain: learned }
+}
+
+// A blank line or a row of dashes has nothing to teach.
+fn has_letter(name: Str) -> Bool { letters.lowered(name).any(letters.stands_alone) }
+
+// How typical a name is, above 0 and up to 1: the geometric mean of the chances that the model
+// gives to each of its letters and to its end. Only compare scores from the same model.
+pub fn Model.score(self, name: Str) -> F64 { @chain.score(letters.lowered(letters.tidy(name))) }

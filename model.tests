@@ -1,0 +1,61 @@
+const towns: List<Text> = ["Ashford", "Bedford", "Bradford", "Stafford", "Ashton", "Boston"]
+const islands: List<Text> = ["Oahu", "Maui", "Kauai", "Lanai", "Molokai"]
+
+fn is_about(a: F64, b: F64) -> Bool { (a - b).abs() < 1e-9 }
+
+fn blend_of(town_weight: F64, island_weight: F64) -> Model {
+  Model.blend([
+    Style { names: towns, weight: town_weight },
+    Style { names: islands, weight: island_weight },
+  ])
+}
+
+test "a name scores higher the more like the examples it is" {
+  model = Model.learn(towns)
+  expect model.score("Ashford") > model.score("Bosford") > model.score("Drofhsa")
+  expect model.score("Drofhsa") > model.score("Qüxyl")
+}
+
+test "a score ignores case, and the whitespace around a name" {
+  model = Model.learn(towns)
+  expect model.score(" ASHFORD\n") == model.score("Ashford")
+}
+
+test "any text has a score above 0 and up to 1" (examples: List<Text>, name: Text) {
+  expect 0.0 < Model.learn(examples + ["a"]).score(name) <= 1.0
+}
+
+test "the heavier list's names are the more typical" {
+  expect blend_of(9.0, 1.0).score("Bosford") > blend_of(1.0, 9.0).score("Bosford")
+  expect blend_of(9.0, 1.0).score("Kanai") < blend_of(1.0, 9.0).score("Kanai")
+}
+
+test "only the ratio of the weights matters" {
+  scale = each(1e-300, 100.0, 5e307)
+  expect is_about(blend_of(3.0 * scale, scale).score("Maford"), blend_of(3.0, 1.0).score("Maford"))
+}
+
+test "a list's share goes by its weight, and not by its size" {
+  many = Style { names: List<Text>.filled(900, "a"), weight: 1.0 }
+  few = Style { names: List<Text>.filled(100, "b"), weight: 3.0 }
+  chance = Model.blend([many, few]).chain.letter_chance(chain.start, 'b')
+  expect is_about(chance, 0.75)
+}
+
+test "a list with no weight teaches nothing" {
+  expect blend_of(2.0, 0.0).score("Maui") == Model.learn(towns).score("Maui")
+}
+
+test "blank examples change nothing" {
+  expect Model.learn(towns + ["", " ", "--"]).score("Aston") == Model.learn(towns).score("Aston")
+}
+
+test "there has to be something to learn from" {
+  expect Model.learn([]) fails :no_examples
+  expect Model.learn(["", " - "]) fails :no_examples
+  expect blend_of(0.0, 0.0) fails :no_examples
+}
+
+test "a weight has to be finite, and can't be negative" {
+  expect blend_of(1.0, each(-1.0, F64.infinity(), 0.0 / 0.0)) fails :bad_weight(1)
+}
