@@ -143,14 +143,26 @@ fn Chain.chance(self, from: ContextId, weight_in: fn(Context) -> F64) -> F64 {
   total
 }
 
-// The geometric mean of the chances of a name's letters and of its end.
-pub fn Chain.score(self, name: [Char]) -> F64 {
-  var log_total = 0.0, id = start
-  for letter in name {
-    log_total += max(@letter_chance(id, letter), least_chance).ln()
+// The context after a run of letters.
+pub fn Chain.after_all(self, from: ContextId, run: [Char]) -> ContextId {
+  var id = from
+  for letter in run { id = @after(id, letter) }
+  id
+}
+
+// The logarithm of the chance that a run of letters follows a context.
+pub fn Chain.log_chance(self, from: ContextId, run: [Char]) -> F64 {
+  var total = 0.0, id = from
+  for letter in run {
+    total += max(@letter_chance(id, letter), least_chance).ln()
     id = @after(id, letter)
   }
 
-  log_total += max(@end_chance(id), least_chance).ln()
-  (log_total / F64(name.size + 1)).exp()
+  total
+}
+
+// The geometric mean of the chances of a name's letters and of its end.
+pub fn Chain.score(self, name: [Char]) -> F64 {
+  log_end = max(@end_chance(@after_all(start, name)), least_chance).ln()
+  ((@log_chance(start, name) + log_end) / F64(name.size + 1)).exp()
 }

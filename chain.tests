@@ -4,11 +4,7 @@ fn chain_of(names: [Str], order: Order) -> Chain {
   chain
 }
 
-fn Chain.context_of(self, text: Str) -> ContextId {
-  var id = start
-  for letter in text.chars { id = @after(id, letter) }
-  id
-}
+fn Chain.context_of(self, text: Str) -> ContextId { @after_all(start, text.char_list()) }
 
 fn is_about(a: F64, b: F64) -> Bool { (a - b).abs() < 1e-12 }
 
