@@ -1,0 +1,49 @@
+// Learns where the examples put capitals, since the chain only knows lower case.
+import unicode
+import ./letters
+
+// Where a letter stands: first in the name, after another letter, or after something else, such as
+// a space or an apostrophe.
+type Place = first | in_word | after(Char)
+
+// For each place, the weight of the capitals that were seen there, less that of the small letters.
+pub type Capitals { votes: Map<Place, F64> = Map() }
+
+pub fn Capitals.new() -> Capitals { Capitals {} }
+
+pub fn Capitals.learn(edit self, name: Str, weight: F64) {
+  var place = Place.first
+  for letter in name.chars {
+    if unicode.is_upper(letter) { @votes.get_or_insert(place, 0.0) += weight }
+    if unicode.is_lower(letter) { @votes.get_or_insert(place, 0.0) -= weight }
+    place = place_after(letter)
+  }
+}
+
+// Writes lowered letters as the examples would, given the text that comes before them.
+pub fn Capitals.write(self, before: Str, lowered: [Char]) -> Text {
+  var text = "", place = Place.first
+  for letter in before.chars { place = place_after(letter) }
+  for letter in lowered {
+    text.push_char(if @is_capital(place) { unicode.upper_char(letter) } else { letter })
+    place = place_after(letter)
+  }
+
+  text
+}
+
+// A place that no example has is treated as the first if it starts a word.
+fn Capitals.is_capital(self, place: Place) -> Bool {
+  like: Place = if place is :after(mark) and letters.is_word_break(mark) {
+    :first
+  } else {
+    :in_word
+  }
+
+  vote = @votes.get(place) else @votes.get(like) else 0.0
+  vote > 0.0
+}
+
+fn place_after(letter: Char) -> Place {
+  if unicode.is_letter(letter) { :in_word } else { :after(letter) }
+}
