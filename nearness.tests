@@ -1,0 +1,44 @@
+import ./helpers { plain_distance }
+
+// The least distance at which a set of just `word` has something near `query`.
+fn distance_found(word: Str, query: Str) -> Size {
+  var words = Words(), distance: Size = 0
+  words.add(word.char_list())
+  while not words.has_near(query.char_list(), distance) { distance += 1 }
+  distance
+}
+
+test distance_found {
+  "bath", "bath"      => 0
+  "bath", "both"      => 1
+  "bath", "bat"       => 1
+  "bath", "abath"     => 1
+  "bath", "baht"      => 2
+  "kitten", "sitting" => 3
+  "", "ely"           => 3
+  "ely", ""           => 3
+  "josé", "jose"      => 1
+}
+
+expect not Words().has_near([], 9)
+
+type Letter = Int where 0 <= it < 3
+type Word = List<Letter> where it.size <= 7
+type Distance = Int where 0 <= it <= 4
+
+fn spelled(word: Word) -> List<Char> { word.map(letter => ['a', 'b', 'c'][letter]) }
+
+test "it agrees with measuring every word" (added: List<Word>, query: Word, distance: Distance) {
+  var words = Words(), is_near = false
+  for word in added {
+    words.add(spelled(word))
+    if plain_distance(spelled(word), spelled(query)) <= distance { is_near = true }
+    expect words.has_near(spelled(query), distance) == is_near
+  }
+}
+
+test "a very long word is no trouble" {
+  var words = Words()
+  words.add(List.filled(200_000, 'a'))
+  expect not words.has_near(['a', 'a'], 2)
+}
