@@ -12,3 +12,8 @@ pub fn plain_distance(a: [Char], b: [Char]) -> Int {
 
   cells[a.size][b.size]
 }
+
+pub const towns: List<Text> = [
+  "Ashford", "Bedford", "Bradford", "Stafford", "Ashton", "Boston", "Bolton", "Dover", "Andover",
+  "Chester", "Dorchester", "Banbury", "Newbury", "Whitby", "Derby", "Ely", "St Ives", "Wareham",
+]

@@ -1,4 +1,5 @@
 // Learns from lists of example names, and scores a name by how like them it is.
+import ./capitals { Capitals }
 import ./chain { Chain, Order }
 import ./letters
 
@@ -20,7 +21,17 @@ LearnError is Shown {
   }
 }
 
-pub type Model { chain: Chain }
+pub type Model {
+  // Every name that it was given, even in a style with no weight.
+  pub readonly examples: List<Text>,
+
+  internal chain: Chain,
+  internal capitals: Capitals,
+
+  // The lengths of the examples that it learned from.
+  internal shortest: Size,
+  internal longest: Size,
+}
 
 // Learns from one list. Each letter will depend on up to `order` letters before it, so a higher
 // order stays closer to the examples.
@@ -36,7 +47,7 @@ pub fn Model.blend(styles: [Style], order: Order = default_order) -> Model fails
     top_weight = max(top_weight, style.weight)
   }
 
-  var learned = Chain(order), has_learned = false
+  var learned = Chain(order), learned_capitals = Capitals(), lengths = List<Size>()
   for style in styles {
     lessons = style.names.map(letters.tidy).filter(has_letter)
     if lessons.is_empty() or style.weight == 0.0 { continue }
@@ -44,12 +55,20 @@ pub fn Model.blend(styles: [Style], order: Order = default_order) -> Model fails
     // Dividing by the top weight keeps the totals finite, however large the weights are.
     weight = style.weight / top_weight / F64(lessons.size)
     if weight == 0.0 { continue }
-    for name in lessons { learned.learn(letters.lowered(name), weight) }
-    has_learned = true
+    for name in lessons {
+      learned.learn(letters.lowered(name), weight)
+      learned_capitals.learn(name, weight)
+      lengths.push(name.char_count())
+    }
   }
 
-  if not has_learned { fail :no_examples }
-  Model { chain: learned }
+  Model {
+    examples: styles.flat_map(style => style.names),
+    chain: learned,
+    capitals: learned_capitals,
+    shortest: lengths.min() else fail :no_examples,
+    longest: lengths.max() else fail :no_examples,
+  }
 }
 
 // A blank line or a row of dashes has nothing to teach.
