@@ -1,0 +1,79 @@
+// Invents names in batches.
+import random { Rng }
+import ./filters { Filter, Filters, Rules }
+import ./model { Model }
+import ./request { Drafter, Request, RequestError }
+
+// `score` is what `Model.score` gives the text.
+pub data Name { text: Text, score: F64 }
+
+pub type Batch = full(List<Name>) | short(Shortfall)
+
+// A batch whose attempts ran out.
+pub data Shortfall {
+  names: List<Name>,
+  wanted: Size,
+  attempts: Size,
+
+  // How many attempts each filter rejected. It leaves out those that rejected none.
+  rejections: Map<Filter, Int>,
+}
+
+// The names that were made, for a caller who can do with fewer than it asked for.
+pub fn Batch.names_so_far(self) -> [Name] {
+  match self {
+    :full(names) => names
+    :short(shortfall) => shortfall.names
+  }
+}
+
+pub fn Shortfall.rejected_by(self, filter: Filter) -> Int { @rejections.get(filter) else 0 }
+
+// The filter that rejected the most, or the first of those that tie. It's none if nothing was
+// rejected, which means that fewer attempts were allowed than names were wanted.
+pub fn Shortfall.top_filter(self) -> Filter? {
+  var top: Filter? = none, most = 0
+  for filter in Filter.all {
+    if @rejected_by(filter) > most {
+      top = filter
+      most = @rejected_by(filter)
+    }
+  }
+
+  top
+}
+
+Shortfall is Shown {
+  fn text(self) -> Text {
+    made = "made {@names.size} of {@wanted} names in {@attempts} attempts"
+    top = @top_filter() else return "{made}, and none were rejected"
+    "{made}, of which {@rejected_by(top)} {top.reason}"
+  }
+}
+
+// It remembers every name that it has given out, so keep one for as long as names have to differ.
+pub type Generator { pub readonly model: Model, filters: Filters }
+
+pub fn Generator.new(take learned: Model, rules: Rules = Rules {}) -> Generator {
+  Generator { filters: Filters(learned.examples, rules), model: learned }
+}
+
+// Invents `wanted.count` names, or as many as it can before the attempts run out.
+pub fn Generator.invent(edit self, wanted: Request, edit rng: Rng) -> Batch fails RequestError {
+  drafter = Drafter(@model, wanted)
+  var names = List<Name>(), rejections = Map<Filter, Int>(), attempts: Size = 0
+  while names.size < wanted.count and attempts < wanted.attempt_limit() {
+    attempts += 1
+
+    // The filters see the whole name, just as the caller will.
+    text = drafter.draft(@model, edit rng)
+    if @filters.admit(text) is some(filter) {
+      rejections.increment(filter)
+    } else {
+      names.push(Name { score: @model.score(text), text })
+    }
+  }
+
+  if names.size == wanted.count { return :full(names) }
+  :short(Shortfall { names, wanted: wanted.count, attempts, rejections })
+}

@@ -1,0 +1,158 @@
+import random
+import ./helpers { plain_distance, towns }
+
+fn batch_of(
+  request: Request,
+  rules: Rules = Rules {},
+  examples: [Text] = towns,
+  seed: Int = 1,
+) -> Batch {
+  var smith = Generator(Model.learn(examples), rules), rng = random.new(seed)
+  smith.invent(request, edit rng)
+}
+
+fn texts(batch: Batch) -> List<Text> { batch.names_so_far().map(name => name.text) }
+
+fn shortfall_of(batch: Batch) -> Shortfall {
+  :short(shortfall) = batch else panic("the batch is full")
+  shortfall
+}
+
+test "a full batch has as many names as were asked for, each with its score" {
+  count = each(0, 1, 100)
+  :full(names) = batch_of(Request { count }) else panic("the batch is short")
+  learned = Model.learn(towns)
+  expect names.size == count and names.all(name => name.score == learned.score(name.text))
+}
+
+test "the random numbers alone decide the names" {
+  request = Request { count: 20 }
+  expect texts(batch_of(request, seed: 7)) == texts(batch_of(request, seed: 7))
+  expect texts(batch_of(request, seed: 7)) != texts(batch_of(request, seed: 8))
+}
+
+test "the same random numbers don't repeat a name in a later batch" {
+  var smith = Generator(Model.learn(towns)), rng = random.new(1), same_rng = random.new(1)
+  first = texts(smith.invent(Request { count: 20 }, edit rng))
+  second = texts(smith.invent(Request { count: 20 }, edit same_rng))
+  expect Set.of(first + second).size == 40
+}
+
+test "a banned fragment can't form across the beginning or the ending" {
+  // These bans take nine names in ten, so the batch needs more attempts than most.
+  request = Request { count: 40, beginning: "Bo", ending: "ord", max_attempts: 50_000 }
+  unbanned = texts(batch_of(request))
+  expect unbanned.any(name => name.starts_with("Bos"))
+    and unbanned.any(name => name.ends_with("ford"))
+
+  names = texts(batch_of(request, Rules { banned: ["BOS", "fo"] }))
+  expect names.size == 40 and not names.any(name => name.contains("Bos") or name.contains("fo"))
+}
+
+test "a banned fragment inside the beginning gives an empty batch that blames the ban" {
+  shortfall =
+    shortfall_of(batch_of(Request { count: 2, beginning: "Mud" }, Rules { banned: ["ud"] }))
+  expect shortfall.names.is_empty() and shortfall.top_filter() == :banned
+  expect "{shortfall}" == "made 0 of 2 names in 200 attempts, of which 200 had a banned fragment"
+}
+
+test "a batch that has used up the possible names comes back with them, and blames repeats" {
+  request = Request { count: 10, length: :exactly(2), max_attempts: 2000 }
+  batch = batch_of(request, Rules { distance: 0 }, ["aba", "bab"])
+  expect texts(batch).sorted() == ["aa", "ab", "ba", "bb"]
+  expect shortfall_of(batch).rejections == Map.of_pairs([(Filter.repeat, 1996)])
+}
+
+test "a distance that nothing can meet is blamed on the examples" {
+  batch = batch_of(Request { count: 3 }, Rules { distance: 1 << 56 })
+  expect texts(batch).is_empty() and shortfall_of(batch).top_filter() == :near_example
+}
+
+test "a batch with too few attempts blames no filter" {
+  shortfall = shortfall_of(batch_of(Request { count: 3, max_attempts: 0 }))
+  expect "{shortfall}" == "made 0 of 3 names in 0 attempts, and none were rejected"
+}
+
+test "a batch that's filled by its last attempt is full" {
+  expect batch_of(Request { count: 1, length: :exactly(20), max_attempts: 1 }) is :full(_)
+}
+
+test "a tie between filters goes to the first" {
+  rejections = Map.of_pairs([(Filter.repeat, 2), (Filter.example, 2), (Filter.banned, 1)])
+  expect Shortfall { names: [], wanted: 1, attempts: 5, rejections }.top_filter() == :example
+}
+
+test "a style with no weight lends no letters, but its names still aren't copied" {
+  styles = [Style { names: ["aba", "bab"] }, Style { names: ["ab", "xy"], weight: 0.0 }]
+  var smith = Generator(Model.blend(styles), Rules { distance: 0 }), rng = random.new(1)
+  batch = smith.invent(Request { count: 10, length: :exactly(2) }, edit rng)
+  expect texts(batch).sorted() == ["aa", "ba", "bb"]
+}
+
+test "a blend's names follow its weights" {
+  styles = [
+    Style { names: towns, weight: 3.0 },
+    Style { names: ["Οία", "Άργος", "Πάτρα", "Βόλος"] },
+  ]
+  var smith = Generator(Model.blend(styles), Rules { distance: 0 }), rng = random.new(1)
+  names = texts(smith.invent(Request { count: 200 }, edit rng))
+  expect 20 < names.count(name => not name.bytes.is_ascii()) < 80
+}
+
+// With only three letters, names often collide, and fragments often form across a join.
+type Letter = Int where 0 <= it < 3
+type Word = List<Letter> where 1 <= it.size <= 5
+type Affix = List<Letter> where it.size <= 2
+type Few = Int where 0 <= it <= 3
+type Ask { count: Few, beginning: Affix, ending: Affix, shortest: Few, spread: Few }
+type Words = List<Word> where it.size <= 4
+type Asks = List<Ask> where it.size <= 5
+
+fn spelled(word: [Letter]) -> Text { word.map(letter => ["a", "B", "c"][letter]).join("") }
+
+fn distance_between(a: Str, b: Str) -> Int {
+  plain_distance(a.lower_ascii().char_list(), b.lower_ascii().char_list())
+}
+
+test "every rule holds over a run of batches" (
+  more: Words,
+  banned: Words,
+  taken: Words,
+  distance: Few,
+  asks: Asks,
+  seed: Int,
+) {
+  examples = more.map(word => spelled(word)) + ["abc"]
+  rules = Rules {
+    distance,
+    banned: banned.map(word => spelled(word)),
+    taken: taken.map(word => spelled(word)),
+  }
+
+  var smith = Generator(Model.learn(examples), rules), rng = random.new(seed)
+  var known = examples + rules.taken
+  for ask in asks {
+    (beginning, ending) = (spelled(ask.beginning), spelled(ask.ending))
+    shortest = beginning.size + ending.size + 1 + ask.shortest
+    length = Length.between(shortest, shortest + ask.spread)
+    request = Request { count: ask.count, length, beginning, ending, max_attempts: 20 }
+    batch = smith.invent(request, edit rng)
+    for name in texts(batch) {
+      expect known.all(other => distance_between(name, other) > distance)
+      expect not rules.banned.any(fragment => name.lower_ascii().contains(fragment.lower_ascii()))
+      expect name.starts_with(beginning) and name.ends_with(ending)
+      expect shortest <= name.size <= shortest + ask.spread
+      known.push(name)
+    }
+
+    match batch {
+      :full(names) => expect names.size == ask.count
+      :short(shortfall) => {
+        counts = shortfall.rejections.values()
+        expect shortfall.names.size < ask.count and shortfall.attempts == 20
+        expect shortfall.names.size + counts.sum() == 20
+        expect shortfall.top_filter().map(top => shortfall.rejected_by(top)) == counts.max()
+      }
+    }
+  }
+}
