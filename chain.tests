@@ -12,16 +12,20 @@ test "chances worked out by hand" {
   chain = chain_of(["ab", "ab", "ac"], 1)
   after_a = chain.context_of("a")
 
-  // "a" was seen 3 times, so it falls back 1 time in 10, on the 6 letters of the examples.
-  expect is_about(chain.letter_chance(after_a, 'b'), 0.9 * 2.0 / 3.0 + 0.1 * 2.0 / 6.0)
-  expect is_about(chain.letter_chance(after_a, 'a'), 0.1 * 3.0 / 6.0)
+  // "a" was seen 3 times, so it falls back 1 time in 19, on vowels. So do they, on all 6 letters.
+  rarely = 1.0 / 19.0 / 19.0
+  expect is_about(
+    chain.letter_chance(after_a, 'b'),
+    (1.0 - rarely) * 2.0 / 3.0 + rarely * 2.0 / 6.0,
+  )
+  expect is_about(chain.letter_chance(after_a, 'a'), rarely * 3.0 / 6.0)
   expect chain.letter_chance(after_a, 'z') == 0.0 and chain.end_chance(after_a) == 0.0
-  expect is_about(chain.end_chance(chain.context_of("ab")), 0.8)
+  expect is_about(chain.end_chance(chain.context_of("ab")), 8.0 / 9.0)
 }
 
 test "a thin context leans on a shorter one more than a well-known context does" {
   thin = chain_of(["xab", "ac"], 2)
-  thick = chain_of(["xab", "xab", "xab", "xab", "ac"], 2)
+  thick = chain_of(["xab"].repeat(10) + ["ac"], 2)
   expect thin.letter_chance(thin.context_of("xa"), 'c') > 0.2
   expect 0.0 < thick.letter_chance(thick.context_of("xa"), 'c') < 0.02
 }
@@ -33,10 +37,22 @@ test "a context is at most as long as the order" {
     != chain_of(["xab", "yab"], 3).context_of("yab")
 }
 
-test "a new word falls back on how names start" {
+test "a letter keeps to what follows it after a vowel, or after a consonant" {
+  chain = chain_of(["alm", "elm", "bla", "fla", "ig", "og"], 3)
+  expect chain.letter_chance(chain.context_of("il"), 'm') > 0.9
+  expect chain.letter_chance(chain.context_of("gl"), 'm') < 0.1
+}
+
+test "a letter that no example has is followed like others of its kind" {
+  chain = chain_of(["banana"], 3)
+  expect chain.letter_chance(chain.context_of("z"), 'a') > 0.9
+  expect chain.letter_chance(chain.context_of("é"), 'n') > 0.9
+}
+
+test "a new word falls back on how words start" {
   chain = chain_of(["ab cd"], 1)
-  expect chain.contexts[chain.context_of("ab ")].shorter == start
-  expect chain.context_of("ab-") == start and chain.context_of("abz") == anywhere
+  expect chain.contexts[chain.context_of("ab ")].shorter == word_start
+  expect chain.context_of("ab-") == word_start
 }
 
 test "a space only follows a letter that it followed in an example" {
@@ -67,7 +83,7 @@ test "in every context, the chances add up to 1" (names: List<List<Pick>>, order
 
 test "a score is the geometric mean of the chances" {
   chain = chain_of(["ab", "ab", "ac"], 1)
-  expected = ((0.9 + 0.1 * 0.5) * (0.6 + 0.1 / 3.0) * 0.8).pow(1.0 / 3.0)
+  expected = ((360.5 / 361.0) * (721.0 / 3.0 / 361.0) * (8.0 / 9.0)).pow(1.0 / 3.0)
   expect is_about(chain.score(['a', 'b']), expected)
   expect 0.0 < chain.score(['z']) < 1e-5
 }

@@ -52,7 +52,7 @@ test "a middle carries on from the beginning" {
 
 test "a middle leads into the ending" {
   // "ord" only ever follows f, but b, d and t get a share, as they come before an o too.
-  expect middles(chain_of(towns), "", "ord", 1, 9).count(middle => middle.ends_with("f")) > 160
+  expect middles(chain_of(towns), "", "ord", 1, 9).count(middle => middle.ends_with("f")) > 140
   expect middles(chain_of(towns), "", "", 1, 9).count(middle => middle.ends_with("f")) == 0
 }
 

@@ -19,6 +19,19 @@ pub fn is_word_break(letter: Char) -> Bool {
   unicode.category(letter) is :space_separator | :dash_punctuation
 }
 
+// Anything that isn't a word break or a vowel counts as a consonant, so an alphabet whose vowels
+// aren't listed here is learned by its letters alone.
+pub type Kind = vowel | consonant | word_break
+
+const vowels = "aeiouyæøœıαεηιουωаеиоуыэюяіє"
+
+// The kind of a lowered letter. An accent doesn't change it.
+pub fn kind(letter: Char) -> Kind {
+  if is_word_break(letter) { return :word_break }
+  parts = unicode.nfd("{letter}")
+  if parts.chars.any(part => vowels.chars.has(part)) { :vowel } else { :consonant }
+}
+
 // Whether a lowered letter can go anywhere in a name. The rest, such as spaces, apostrophes and
 // accents, only make sense where the examples put them.
 pub fn stands_alone(letter: Char) -> Bool {

@@ -58,7 +58,7 @@ test "a banned fragment inside the beginning gives an empty batch that blames th
 
 test "a batch that has used up the possible names comes back with them, and blames repeats" {
   request = Request { count: 10, length: :exactly(2), max_attempts: 2000 }
-  batch = batch_of(request, Rules { distance: 0 }, ["aba", "bab"])
+  batch = batch_of(request, Rules { distance: 0 }, ["aabb", "bbaa"])
   expect texts(batch).sorted() == ["aa", "ab", "ba", "bb"]
   expect shortfall_of(batch).rejections == Map.of_pairs([(Filter.repeat, 1996)])
 }
@@ -83,7 +83,7 @@ test "a tie between filters goes to the first" {
 }
 
 test "a style with no weight lends no letters, but its names still aren't copied" {
-  styles = [Style { names: ["aba", "bab"] }, Style { names: ["ab", "xy"], weight: 0.0 }]
+  styles = [Style { names: ["aabb", "bbaa"] }, Style { names: ["ab", "xy"], weight: 0.0 }]
   var smith = Generator(Model.blend(styles), Rules { distance: 0 }), rng = random.new(1)
   batch = smith.invent(Request { count: 10, length: :exactly(2) }, edit rng)
   expect texts(batch).sorted() == ["aa", "ba", "bb"]
