@@ -1,7 +1,11 @@
 // A set of words that can quickly say whether it has one within some edit distance of another.
 
+part proofs/nearness
+
 // The fewest letters that have to be added, dropped or changed to turn one word into the other.
 pub spec fn edit_distance(a: [Char], b: [Char]) -> Int {
+  claim result >= 0 and result >= a.size - b.size
+  claim (result == 0) == (a == b)
   decreases a.size + b.size
 
   if a.size == 0 { return b.size }
@@ -19,15 +23,51 @@ type Branch { letter: Char, node: Size }
 // The words are kept in a trie, so that those with the same start share the work of a search.
 pub type Words { nodes: List<Node> }
 
+pub spec fn Words.has(self, word: [Char]) -> Bool { leads_to_word(@nodes, 0, word) }
+
+spec fn leads_to_word(nodes: [Node], at: Int, rest: [Char]) -> Bool {
+  decreases rest.size
+
+  if not 0 <= at < nodes.size { return false }
+  if rest.size == 0 { return nodes[at].is_word }
+  any branch in nodes[at].branches {
+    branch.letter == rest[0] and leads_to_word(nodes, branch.node, rest[1..])
+  }
+}
+
 pub fn Words.new() -> Words { Words { nodes: [Node {}] } }
 
 pub fn Words.add(edit self, word: [Char]) {
+  claim @has(word)
+  claim every other: List<Char> {
+    if (old self).has(other) { @has(other) }
+  }
+
   var at: Size = 0
-  for letter in word { at = @step_or_grow(at, letter) }
+  spec var route: List<Int> = [0]
+  for done, letter in word {
+    invariant only_grew(old @nodes, @nodes)
+    invariant is_route(@nodes, route, word[..done]) and route[0] == 0 and route[done] == at
+
+    at = @step_or_grow(at, letter)
+    spec route = route + [Int(at)]
+  }
+
+  spec before = @nodes
   @nodes[at].is_word = true
+  prove only_grew(before, @nodes)
+  proof route_leads_to_word(@nodes, route, word)
+  prove every other: List<Char> {
+    if (old self).has(other) { @has(other) }
+  } by {
+    growing_keeps_words(old @nodes, @nodes, 0, other)
+  }
 }
 
 fn Words.step_or_grow(edit self, at: Size, letter: Char) -> Size {
+  claim only_grew(old @nodes, @nodes)
+  claim has_branch(@nodes, at, letter, result)
+
   if @nodes[at].branches.first_where(branch => branch.letter == letter) is some(branch) {
     return branch.node
   }
@@ -39,32 +79,83 @@ fn Words.step_or_grow(edit self, at: Size, letter: Char) -> Size {
 }
 
 pub fn Words.has_near(self, query: [Char], distance: Size) -> Bool {
-  @search(0, query, distance, List.filled_by(query.size + 1, size => size))
+  claim every word: List<Char> {
+    if @has(word) and edit_distance(word, query) <= distance { result }
+  }
+
+  @search(0, proof_only([]), query, distance, List.filled_by(query.size + 1, size => size))
 }
 
 // Searches at and below a node. `row[n]` is the edit distance from the node's letters to the first
 // n of the query.
-fn Words.search(self, at: Size, query: [Char], distance: Size, row: [Int]) -> Bool {
+fn Words.search(
+  self,
+  at: Size,
+  path: ProofOnly<List<Char>>,
+  query: [Char],
+  distance: Size,
+  row: [Int],
+) -> Bool {
+  proved require is_row(row, path, query)
+  claim result or is_far_below(@nodes, at, path, query, distance)
+
+  proved require path.size <= query.size + distance
+  claim terminates
+  spec depth = path.size
+  decreases query.size + distance - depth
+
   node = @nodes[at]
   if node.is_word and row[query.size] <= distance { return true }
 
   var next = List.filled(row.size, 0)
-  for branch in node.branches {
+  for done, branch in node.branches {
+    invariant next.size == row.size
+    invariant every i in 0..done {
+      is_far_below(@nodes, node.branches[i].node, path + [node.branches[i].letter], query, distance)
+    }
+
     // More letters never bring a word nearer than the least of its row.
-    least = fill_row(row, branch.letter, query, edit next)
-    if least <= distance and @search(branch.node, query, distance, next) { return true }
+    least = fill_row(row, path, branch.letter, query, edit next)
+    spec longer = path + [branch.letter]
+
+    // allow(deep-input): however long the words are, it stops `distance` letters past the query's size.
+    if least <= distance and @search(branch.node, proof_only(longer), query, distance, next) {
+      return true
+    }
+
+    proof if least > distance {
+      far_row_rules_out(@nodes, branch.node, longer, query, distance, next)
+    }
   }
 
+  proof far_branches_rule_out(@nodes, at, path, query, distance)
   false
 }
 
 // Works out the row for one more letter, and returns its least item.
-fn fill_row(row: [Int], letter: Char, query: [Char], edit next: [Int]) -> Int {
+fn fill_row(
+  row: [Int],
+  path: ProofOnly<List<Char>>,
+  letter: Char,
+  query: [Char],
+  edit next: [Int],
+) -> Int {
   require row.size == query.size + 1, next.size == row.size
+  proved require is_row(row, path, query)
+  claim is_row(next, path + [letter], query)
+  claim every item in next { result <= item }
+  claim result > path.size - query.size
 
   next[0] = row[0] + 1
   var least = next[0]
   for at, wanted in query {
+    invariant every n in 0..at + 1 {
+      next[n] == edit_distance(path + [letter], query[..n]) and least <= next[n]
+    }
+
+    invariant least > path.size - query.size
+
+    proof one_more_letter(path, letter, query, at)
     changed = row[at] + Int(wanted != letter)
     next[at + 1] = min(changed, min(row[at + 1], next[at]) + 1)
     least = min(least, next[at + 1])
