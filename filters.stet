@@ -2,7 +2,7 @@
 import unicode
 import ./bans { Bans }
 import ./letters
-import ./nearness { Words }
+import ./nearness { Words, edit_distance }
 
 // Why a name was rejected. If several apply, the first in this table gets the blame.
 pub table Filter | reason: Str {
@@ -29,20 +29,61 @@ pub data Rules {
 // only bring two names nearer.
 pub fn key(name: Str) -> List<Char> { letters.tidy(name).chars.map(unicode.fold_char) }
 
-pub type Filters { distance: Size, bans: Bans, examples: Words, earlier: Words }
+pub type Filters {
+  pub readonly rules: Rules,
+  bans: Bans,
+  example_words: Words,
+  earlier_words: Words,
+  pub readonly examples: List<Text>,
+  pub readonly admitted: List<Text>,
+}
+  claim every fragment in @rules.banned { @bans.has(bans.folded(fragment)) }
+  claim every name in @examples { key(name).is_empty() or @example_words.has(key(name)) }
+  claim every name in @rules.taken { key(name).is_empty() or @earlier_words.has(key(name)) }
+  claim every name in @admitted { @earlier_words.has(key(name)) }
 
-pub fn Filters.new(examples: [Text], rules: Rules) -> Filters {
+  // What holds of all the names that were ever admitted.
+  claim every name in @admitted {
+    every other in @examples {
+      key(other).is_empty() or edit_distance(key(other), key(name)) > @rules.distance
+    }
+  }
+  claim every name in @admitted {
+    every other in @rules.taken {
+      key(other).is_empty() or edit_distance(key(other), key(name)) > @rules.distance
+    }
+  }
+  claim every later in 0..@admitted.size {
+    every earlier in 0..later {
+      edit_distance(key(@admitted[earlier]), key(@admitted[later])) > @rules.distance
+    }
+  }
+  claim every name in @admitted {
+    every fragment in @rules.banned {
+      bans.folded(fragment).is_empty() or not bans.folded(name).contains(bans.folded(fragment))
+    }
+  }
+
+pub fn Filters.new(examples: [Text], take rules: Rules) -> Filters {
+  claim result.examples == examples and result.rules == old rules and result.admitted.size == 0
+
   Filters {
-    distance: rules.distance,
     bans: Bans(rules.banned),
-    examples: words_of(examples),
-    earlier: words_of(rules.taken),
+    example_words: words_of(examples),
+    earlier_words: words_of(rules.taken),
+    rules,
+    examples,
+    admitted: [],
   }
 }
 
 fn words_of(names: [Text]) -> Words {
+  claim every name in names { key(name).is_empty() or result.has(key(name)) }
+
   var words = Words()
-  for name in names {
+  for done, name in names {
+    invariant every earlier in names[..done] { key(earlier).is_empty() or words.has(key(earlier)) }
+
     // A blank line isn't a name, and would rule out all the shortest ones.
     word = key(name)
     if not word.is_empty() { words.add(word) }
@@ -53,14 +94,18 @@ fn words_of(names: [Text]) -> Words {
 
 // Returns the filter that rejects the name. If none does, it counts as an earlier name from now on.
 pub fn Filters.admit(edit self, name: Str) -> Filter? {
+  claim @admitted == if result is none { old @admitted + [name] } else { old @admitted }
+  claim @rules == old @rules and @examples == old @examples
+
   if @bans.forbids(name) { return :banned }
 
   word = key(name)
-  if @examples.has_near(word, 0) { return :example }
-  if @examples.has_near(word, @distance) { return :near_example }
-  if @earlier.has_near(word, 0) { return :repeat }
-  if @earlier.has_near(word, @distance) { return :near_earlier }
+  if @example_words.has_near(word, 0) { return :example }
+  if @example_words.has_near(word, @rules.distance) { return :near_example }
+  if @earlier_words.has_near(word, 0) { return :repeat }
+  if @earlier_words.has_near(word, @rules.distance) { return :near_earlier }
 
-  @earlier.add(word)
+  @earlier_words.add(word)
+  @admitted.push(name)
   none
 }
