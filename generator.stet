@@ -32,6 +32,11 @@ pub fn Shortfall.rejected_by(self, filter: Filter) -> Int { @rejections.get(filt
 // The filter that rejected the most, or the first of those that tie. It's none if nothing was
 // rejected, which means that fewer attempts were allowed than names were wanted.
 pub fn Shortfall.top_filter(self) -> Filter? {
+  claim (result is none) == every filter: Filter { @rejected_by(filter) <= 0 }
+  claim if result is some(top) {
+    every filter: Filter { @rejected_by(filter) <= @rejected_by(top) }
+  }
+
   var top: Filter? = none, most = 0
   for filter in Filter.all {
     if @rejected_by(filter) > most {
@@ -53,16 +58,60 @@ Shortfall is Shown {
 
 // It remembers every name that it has given out, so keep one for as long as names have to differ.
 pub type Generator { pub readonly model: Model, filters: Filters }
+  // So the claims of Filters, on near copies and bans, are about this generator's own examples.
+  claim @filters.examples == @model.examples
+
+  // However edits are counted, nobody gets the same name twice, or an example back.
+  claim every later in 0..@given().size {
+    every earlier in 0..later { @given()[earlier] != @given()[later] }
+  }
+  claim every name in @given() {
+    filters.key(name).is_empty() or not @model.examples.has(name)
+  }
 
 pub fn Generator.new(take learned: Model, rules: Rules = Rules {}) -> Generator {
+  claim result.model.examples == old learned.examples and result.filters.rules == rules
+  claim result.given().is_empty()
+
   Generator { filters: Filters(learned.examples, rules), model: learned }
 }
 
+// Every name that it has given out, in order. Pass them as `Rules.taken` to carry on in a later
+// run.
+pub fn Generator.given(self) -> [Text] { @filters.admitted }
+
 // Invents `wanted.count` names, or as many as it can before the attempts run out.
 pub fn Generator.invent(edit self, wanted: Request, edit rng: Rng) -> Batch fails RequestError {
+  claim @filters.rules == old @filters.rules and @model.examples == old @model.examples
+  claim if succeeds {
+    @given() == (old self).given() + result.names_so_far().map(name => name.text)
+  } else {
+    @given() == (old self).given()
+  }
+
+  claim if succeeds {
+    every name in result.names_so_far() { wanted.is_framing(name.text) }
+  }
+
+  claim if succeeds {
+    match result {
+      :full(names) => names.size == wanted.count
+      :short(shortfall) => shortfall.names.size < wanted.count
+        and shortfall.wanted == wanted.count
+        and shortfall.attempts == wanted.attempt_limit()
+        and shortfall.attempts == shortfall.names.size + shortfall.rejections.values().sum()
+    }
+  }
+
   drafter = Drafter(@model, wanted)
   var names = List<Name>(), rejections = Map<Filter, Int>(), attempts: Size = 0
   while names.size < wanted.count and attempts < wanted.attempt_limit() {
+    invariant @filters.rules == old @filters.rules and @filters.examples == old @filters.examples
+    invariant @filters.admitted == old @filters.admitted + names.map(name => name.text)
+    invariant every name in names { wanted.is_framing(name.text) }
+    invariant names.size <= wanted.count and attempts <= wanted.attempt_limit()
+    invariant attempts == names.size + rejections.values().sum()
+
     attempts += 1
 
     // The filters see the whole name, just as the caller will.

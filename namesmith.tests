@@ -38,6 +38,15 @@ test "the same random numbers don't repeat a name in a later batch" {
   expect Set.of(first + second).size == 40
 }
 
+test "a new generator can carry on from the names that an old one gave" {
+  var smith = Generator(Model.learn(towns)), rng = random.new(1)
+  first = texts(smith.invent(Request { count: 20 }, edit rng))
+  expect smith.given() == first
+
+  second = texts(batch_of(Request { count: 20 }, Rules { taken: smith.given() }, seed: 1))
+  expect Set.of(first + second).size == 40
+}
+
 test "a banned fragment can't form across the beginning or the ending" {
   // These bans take nine names in ten, so the batch needs more attempts than most.
   request = Request { count: 40, beginning: "Bo", ending: "ord", max_attempts: 50_000 }

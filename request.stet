@@ -27,6 +27,11 @@ pub fn Request.attempt_limit(self) -> Int {
   @max_attempts else (@count * default_attempts_per_name)
 }
 
+// Whether a name has the beginning and the ending.
+pub spec fn Request.is_framing(self, name: Str) -> Bool {
+  name.starts_with(unicode.nfc(@beginning)) and name.ends_with(unicode.nfc(@ending))
+}
+
 // A request that no number of attempts could meet.
 pub type RequestError = no_room | out_of_reach
 
@@ -40,9 +45,14 @@ RequestError is Shown {
 }
 
 // Makes names of the right shape, which the filters have yet to see.
-internal type Drafter { beginning: Text, ending: Text, plan: Plan }
+internal type Drafter { pub readonly beginning: Text, pub readonly ending: Text, plan: Plan }
 
 internal fn Drafter.new(learned: Model, request: Request) -> Drafter fails RequestError {
+  claim if succeeds {
+    result.beginning == unicode.nfc(request.beginning)
+      and result.ending == unicode.nfc(request.ending)
+  }
+
   beginning = unicode.nfc(request.beginning)
   ending = unicode.nfc(request.ending)
   fixed = beginning.char_count() + ending.char_count()
@@ -63,6 +73,8 @@ internal fn Drafter.new(learned: Model, request: Request) -> Drafter fails Reque
 
 // `learned` has to be the model that the drafter was made for.
 internal fn Drafter.draft(self, learned: Model, edit rng: Rng) -> Text {
+  claim result.starts_with(@beginning) and result.ends_with(@ending)
+
   middle = learned.capitals.write(@beginning, @plan.grow(learned.chain, edit rng))
   @beginning + middle + @ending
 }
