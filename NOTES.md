@@ -15,3 +15,15 @@ SPEC.md is a short brief, so these were decided without the owner.
 4. Every name has the length, the beginning and the ending that I asked for.
 5. A batch has as many names as I asked for, or else says that it's short, and which filter rejected the most. It never tries more often than I allowed.
 6. The same examples, requests and random numbers give me the same names.
+
+## Other rules
+- Whitespace around an example or a taken name is dropped, and a blank one is ignored.
+- An example with no letter or digit, such as "--", teaches nothing, but still isn't copied. The same goes for a style whose weight is 0.
+- A banned fragment is used as it's given, spaces included. An empty one bans nothing.
+- For bans, "ß" is "ss". For edit distance it's one letter.
+- A beginning or an ending that contains a banned fragment isn't an error. The batch comes back empty, and blames the ban.
+- If several filters would reject a name, the first of banned, example, near_example, repeat and near_earlier gets the blame. That order also breaks a tie for the top filter. If nothing was rejected, there's no top filter.
+- `:like_examples` runs from the shortest example's length to the longest's plus the beginning and the ending.
+- Invented letters are capitals where most of the examples have them: first in the name, inside a word, or after a given mark such as a space. So a list of "McKay" and "Smith" gives "Mcnab".
+- A space, a hyphen or an apostrophe is only invented after a letter that it follows in some example.
+- The fallback knows the vowels of the Latin, Greek and Cyrillic alphabets. Other scripts are learned by their letters alone.
