@@ -46,6 +46,10 @@ test "a list with no weight teaches nothing" {
   expect blend_of(2.0, 0.0).score("Maui") == Model.learn(towns).score("Maui")
 }
 
+test "a weight too small to count is like none" {
+  expect blend_of(1e300, 1e-300).score("Maui") == Model.learn(towns).score("Maui")
+}
+
 test "blank examples change nothing" {
   expect Model.learn(towns + ["", " ", "--"]).score("Aston") == Model.learn(towns).score("Aston")
 }
@@ -59,3 +63,5 @@ test "there has to be something to learn from" {
 test "a weight has to be finite, and can't be negative" {
   expect blend_of(1.0, each(-1.0, F64.infinity(), 0.0 / 0.0)) fails :bad_weight(1)
 }
+
+expect "{LearnError.bad_weight(1)}" == "the weight of styles[1] is negative or isn't finite"
