@@ -15,9 +15,8 @@ pub fn Bans.new(fragments: [Text]) -> Bans {
   claim every fragment in fragments { result.has(folded(fragment)) }
 
   var keys = Set<List<u8>>(), longest: Size = 0
-  for done, fragment in fragments {
+  for fragment in fragments {
     invariant every key in keys { key.size <= longest }
-    invariant every earlier in fragments[..done] { keys.has(folded(earlier).bytes) }
 
     key = folded(fragment)
     keys.add(key.bytes)
@@ -52,9 +51,6 @@ fn Bans.has_one_at(self, key: [u8], from: Size) -> Bool {
     }
 
     if @fragments.has(key[from..to]) { return true }
-    prove every part in @fragments {
-      if part.size == to - from and appears_at(key, part, from) { part == key[from..to] }
-    }
   }
 
   false

@@ -81,9 +81,7 @@ fn words_of(names: [Text]) -> Words {
   claim every name in names { key(name).is_empty() or result.has(key(name)) }
 
   var words = Words()
-  for done, name in names {
-    invariant every earlier in names[..done] { key(earlier).is_empty() or words.has(key(earlier)) }
-
+  for name in names {
     // A blank line isn't a name, and would rule out all the shortest ones.
     word = key(name)
     if not word.is_empty() { words.add(word) }

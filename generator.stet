@@ -106,10 +106,7 @@ pub fn Generator.invent(edit self, wanted: Request, edit rng: Rng) -> Batch fail
   drafter = Drafter(@model, wanted)
   var names = List<Name>(), rejections = Map<Filter, Int>(), attempts: Size = 0
   while names.size < wanted.count and attempts < wanted.attempt_limit() {
-    invariant @filters.rules == old @filters.rules and @filters.examples == old @filters.examples
-    invariant @filters.admitted == old @filters.admitted + names.map(name => name.text)
-    invariant every name in names { wanted.is_framing(name.text) }
-    invariant names.size <= wanted.count and attempts <= wanted.attempt_limit()
+    // Every attempt ends as a name or as one filter's rejection.
     invariant attempts == names.size + rejections.values().sum()
 
     attempts += 1

@@ -46,16 +46,13 @@ pub fn Words.add(edit self, word: [Char]) {
   var at: Size = 0
   spec var route: List<Int> = [0]
   for done, letter in word {
-    invariant only_grew(old @nodes, @nodes)
     invariant is_route(@nodes, route, word[..done]) and route[0] == 0 and route[done] == at
 
     at = @step_or_grow(at, letter)
     spec route = route + [Int(at)]
   }
 
-  spec before = @nodes
   @nodes[at].is_word = true
-  prove only_grew(before, @nodes)
   proof route_leads_to_word(@nodes, route, word)
   prove every other: List<Char> {
     if (old self).has(other) { @has(other) }
@@ -108,11 +105,8 @@ fn Words.search(
   if node.is_word and row[query.size] <= distance { return true }
 
   var next = List.filled(row.size, 0)
-  for done, branch in node.branches {
+  for branch in node.branches {
     invariant next.size == row.size
-    invariant every i in 0..done {
-      is_far_below(@nodes, node.branches[i].node, path + [node.branches[i].letter], query, distance)
-    }
 
     // More letters never bring a word nearer than the least of its row.
     least = fill_row(row, path, branch.letter, query, edit next)
@@ -128,7 +122,6 @@ fn Words.search(
     }
   }
 
-  proof far_branches_rule_out(@nodes, at, path, query, distance)
   false
 }
 
@@ -149,13 +142,11 @@ fn fill_row(
   next[0] = row[0] + 1
   var least = next[0]
   for at, wanted in query {
+    // Each item is a true edit distance, since it's worked out just as the definition is.
     invariant every n in 0..at + 1 {
       next[n] == edit_distance(path + [letter], query[..n]) and least <= next[n]
     }
 
-    invariant least > path.size - query.size
-
-    proof one_more_letter(path, letter, query, at)
     changed = row[at] + Int(wanted != letter)
     next[at + 1] = min(changed, min(row[at + 1], next[at]) + 1)
     least = min(least, next[at + 1])

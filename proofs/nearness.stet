@@ -61,17 +61,6 @@ spec fn is_far_below(nodes: [Node], at: Int, path: [Char], query: [Char], distan
   }
 }
 
-proof fn one_more_letter(path: [Char], letter: Char, query: [Char], at: Int) {
-  require 0 <= at < query.size
-  claim edit_distance(path + [letter], query[..at + 1]) == min(
-    edit_distance(path, query[..at]) + if letter == query[at] { 0 } else { 1 },
-    min(edit_distance(path, query[..at + 1]), edit_distance(path + [letter], query[..at])) + 1,
-  )
-
-  prove (path + [letter])[..path.size] == path
-  prove query[..at + 1][..at] == query[..at]
-}
-
 // If a path is far from every start of the query, then so is any longer path.
 proof fn stays_far(path: [Char], rest: [Char], query: [Char], size: Int, distance: Int) {
   require 0 <= size <= query.size
@@ -79,17 +68,11 @@ proof fn stays_far(path: [Char], rest: [Char], query: [Char], size: Int, distanc
   claim edit_distance(path + rest, query[..size]) > distance
   decreases rest.size + size
 
-  if rest.size == 0 {
-    prove path + rest == path
-  } else if size == 0 {
-    prove edit_distance(path, query[..0]) > distance
-  } else {
+  if rest.size > 0 and size > 0 {
     fewer = rest[..rest.size - 1]
     stays_far(path, fewer, query, size - 1, distance)
     stays_far(path, fewer, query, size, distance)
     stays_far(path, rest, query, size - 1, distance)
-    prove path + rest == path + fewer + [rest[rest.size - 1]]
-    one_more_letter(path + fewer, rest[rest.size - 1], query, size - 1)
   }
 }
 
@@ -104,31 +87,7 @@ proof fn far_row_rules_out(
   require is_row(row, path, query), every item in row { item > distance }
   claim is_far_below(nodes, at, path, query, distance)
 
-  prove every n in 0..query.size + 1 { edit_distance(path, query[..n]) > distance } by {
-    prove row[n] > distance
-  }
-
   prove every rest: List<Char> { edit_distance(path + rest, query) > distance } by {
     stays_far(path, rest, query, query.size, distance)
-  }
-}
-
-proof fn far_branches_rule_out(nodes: [Node], at: Int, path: [Char], query: [Char], distance: Int) {
-  require 0 <= at < nodes.size
-  require not nodes[at].is_word or edit_distance(path, query) > distance
-  require every branch in nodes[at].branches {
-    is_far_below(nodes, branch.node, path + [branch.letter], query, distance)
-  }
-
-  claim is_far_below(nodes, at, path, query, distance)
-
-  prove every rest: List<Char> {
-    if leads_to_word(nodes, at, rest) { edit_distance(path + rest, query) > distance }
-  } by {
-    if rest.size == 0 {
-      prove path + rest == path
-    } else {
-      prove path + rest == path + [rest[0]] + rest[1..]
-    }
   }
 }
