@@ -69,7 +69,7 @@ pub type Generator { pub readonly model: Model, filters: Filters }
     filters.key(name).is_empty() or not @model.examples.has(name)
   }
 
-pub fn Generator.new(take learned: Model, rules: Rules = Rules {}) -> Generator {
+pub fn Generator.new(take learned: Model, rules: Rules = Rules {}) -> Generator uses nothing {
   claim result.model.examples == old learned.examples and result.filters.rules == rules
   claim result.given().is_empty()
 
@@ -81,7 +81,8 @@ pub fn Generator.new(take learned: Model, rules: Rules = Rules {}) -> Generator 
 pub fn Generator.given(self) -> [Text] { @filters.admitted }
 
 // Invents `wanted.count` names, or as many as it can before the attempts run out.
-pub fn Generator.invent(edit self, wanted: Request, edit rng: Rng) -> Batch fails RequestError {
+pub fn Generator.invent(edit self, wanted: Request, edit rng: Rng) -> Batch fails RequestError
+    uses nothing {
   claim @filters.rules == old @filters.rules and @model.examples == old @model.examples
   claim if succeeds {
     @given() == (old self).given() + result.names_so_far().map(name => name.text)

@@ -35,14 +35,16 @@ pub type Model {
 
 // Learns from one list. Each letter will depend on up to `order` letters before it, so a higher
 // order stays closer to the examples.
-pub fn Model.learn(names: [Text], order: Order = default_order) -> Model fails LearnError {
+pub fn Model.learn(names: [Text], order: Order = default_order) -> Model fails LearnError
+    uses nothing {
   claim if succeeds { result.examples == names }
 
   Model.blend([Style { names }], order)
 }
 
 // Learns from several lists at once.
-pub fn Model.blend(styles: [Style], order: Order = default_order) -> Model fails LearnError {
+pub fn Model.blend(styles: [Style], order: Order = default_order) -> Model fails LearnError
+    uses nothing {
   claim if succeeds { result.examples == styles.flat_map(style => style.names) }
 
   var top_weight = 0.0

@@ -31,6 +31,17 @@ test "the random numbers alone decide the names" {
   expect texts(batch_of(request, seed: 7)) != texts(batch_of(request, seed: 8))
 }
 
+// People keep a seed in place of its names, so a change to these is one that they'd notice.
+test "a seed gives the names that it always has" {
+  styles = [Style { names: towns, weight: 2.0 }, Style { names: ["Évry", "Nîmes", "Orléans"] }]
+  var smith = Generator(Model.blend(styles), Rules { banned: ["st"] }), rng = random.new(7)
+  framed = Request { count: 3, length: :between(8, 11), beginning: "Wé", ending: "by" }
+  first = texts(smith.invent(Request { count: 4 }, edit rng))
+  second = texts(smith.invent(framed, edit rng))
+  expect first == ["Orchitby", "Whtonbury", "Brans", "Elter"]
+  expect second == ["Wéashforby", "Wéanburyby", "Wéanbesby"]
+}
+
 test "the same random numbers don't repeat a name in a later batch" {
   var smith = Generator(Model.learn(towns)), rng = random.new(1), same_rng = random.new(1)
   first = texts(smith.invent(Request { count: 20 }, edit rng))
