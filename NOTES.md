@@ -22,7 +22,8 @@ SPEC.md is a short brief, so these were decided without the owner.
 - A banned fragment is used as it's given, spaces included. An empty one bans nothing.
 - For bans, "ß" is "ss". For edit distance it's one letter.
 - A beginning or an ending that contains a banned fragment isn't an error. The batch comes back empty, and blames the ban.
-- If several filters would reject a name, the first of banned, example, near_example, repeat and near_earlier gets the blame. That order also breaks a tie for the top filter. If nothing was rejected, there's no top filter.
+- If several filters would reject a name, the first of banned, example, near_example, repeat, near_earlier and unjoined gets the blame. That order also breaks a tie for the top filter. If nothing was rejected, there's no top filter.
+- A name that NFC would change, by joining or reordering its accents, is rejected as unjoined and isn't mended, since that could change its length, its beginning or its ending.
 - `:like_examples` runs from the shortest example's length to the longest's plus the beginning and the ending.
 - Invented letters are capitals where most of the examples have them: first in the name, inside a word, or after a given mark such as a space. So a list of "McKay" and "Smith" gives "Mcnab".
 - A space, a hyphen or an apostrophe is only invented after a letter that it follows in some example.

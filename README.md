@@ -49,13 +49,14 @@ All three ignore case, but not accents. `generator.invent(request, edit rng)` ma
 | `beginning`, `ending` | `""` | They keep the case that you give them. At least one letter is invented between them. |
 | `max_attempts` | 100 × `count` | For the whole batch. |
 
-A batch is `:full(names)`, or `:short(shortfall)` if the attempts ran out. Each name has its `text` and its `score`. A shortfall has the `names` that were made, and `top_filter()` says which filter rejected the most. It prints as, for example, "made 30 of 500 names in 2000 attempts, of which 1568 were too near an earlier name".
+A batch is `:full(names)`, or `:short(shortfall)` if the attempts ran out. Each name has its `text`, which is in NFC, and its `score`. A shortfall has the `names` that were made, and `top_filter()` says which filter rejected the most. It prints as, for example, "made 30 of 500 names in 2000 attempts, of which 1568 were too near an earlier name".
 
 | Filter | What to try |
 |-|-|
 | `:banned` | Look for a banned fragment in the beginning or the ending. |
 | `:example`, `:near_example` | A lower order, a smaller distance, or more examples. |
 | `:repeat`, `:near_earlier` | Longer names, a smaller distance, or more attempts. |
+| `:unjoined` | Look for an ending that starts with an accent, which would join the letter before it. |
 
 `invent` fails if no name could have the length at all: with `:no_room` if the beginning and ending fill it, or `:out_of_reach` if the examples show no way to end there.
 

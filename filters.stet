@@ -11,6 +11,7 @@ pub table Filter | reason: Str {
   near_example   | "were too near an example"
   repeat         | "repeated an earlier name"
   near_earlier   | "were too near an earlier name"
+  unjoined       | "had letters that would join into one"
 }
 
 pub data Rules {
@@ -43,6 +44,7 @@ pub type Filters {
   claim every name in @admitted { @earlier_words.has(key(name)) }
 
   // What holds of all the names that were ever admitted.
+  claim every name in @admitted { unicode.nfc(name) == name }
   claim every name in @admitted {
     every other in @examples {
       key(other).is_empty() or edit_distance(key(other), key(name)) > @rules.distance
@@ -102,6 +104,10 @@ pub fn Filters.admit(edit self, name: Str) -> Filter? {
   if @example_words.has_near(word, @rules.distance) { return :near_example }
   if @earlier_words.has_near(word, 0) { return :repeat }
   if @earlier_words.has_near(word, @rules.distance) { return :near_earlier }
+
+  // An accent can land after a letter that Unicode joins it to. The name would then be shorter than
+  // it was planned to be, and might lose its beginning or its ending.
+  if unicode.nfc(name) != name { return :unjoined }
 
   @earlier_words.add(word)
   @admitted.push(name)

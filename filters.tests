@@ -6,6 +6,7 @@ test "each filter is named when it rejects a name" {
   expect filters.admit("Ashport") is none
   expect filters.admit("Ashport") == :repeat
   expect filters.admit("Ashpot") == :near_earlier
+  expect filters.admit("Jose\u{301}") == :unjoined
 }
 
 test "a rejected name doesn't get in the way of others" {

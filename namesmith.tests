@@ -1,4 +1,5 @@
 import random
+import unicode
 import ./helpers { plain_distance, towns }
 
 fn batch_of(
@@ -74,6 +75,32 @@ test "a banned fragment inside the beginning gives an empty batch that blames th
     shortfall_of(batch_of(Request { count: 2, beginning: "Mud" }, Rules { banned: ["ud"] }))
   expect shortfall.names.is_empty() and shortfall.top_filter() == :banned
   expect "{shortfall}" == "made 0 of 2 names in 200 attempts, of which 200 had a banned fragment"
+}
+
+fn is_joined(name: Str) -> Bool { unicode.nfc(name) == name }
+
+test "an ending's accent doesn't shorten a name by joining an invented letter" {
+  // Of the letters that the towns end in, only d can't be joined to this accent.
+  request = Request { count: 20, length: :exactly(10), ending: "\u{301}s" }
+  names = texts(batch_of(request))
+  expect names.size == 20 and names.all(name => is_joined(name) and name.char_count() == 10)
+}
+
+test "a capital doesn't shorten a name by joining an accent that its small letter can't" {
+  // This is how most programs lower "İzmir".
+  examples: List<Text> = ["i\u{307}zmir", "Ali", "Bolu", "Van"]
+  names =
+    texts(batch_of(Request { count: 50, length: :exactly(5) }, Rules { distance: 0 }, examples))
+  expect names.size == 50 and names.all(name => is_joined(name) and name.char_count() == 5)
+}
+
+test "an ending that would join every name gives an empty batch that says so" {
+  // A Korean final consonant becomes part of the syllable before it.
+  request = Request { count: 2, length: :exactly(5), ending: "\u{11ab}" }
+  shortfall = shortfall_of(batch_of(request, examples: ["가나", "다라", "마나"]))
+  expect shortfall.top_filter() == :unjoined
+  expect "{shortfall}"
+    == "made 0 of 2 names in 200 attempts, of which 200 had letters that would join into one"
 }
 
 test "a batch that has used up the possible names comes back with them, and blames repeats" {
