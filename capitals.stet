@@ -22,9 +22,13 @@ pub fn Capitals.learn(edit self, name: Str, weight: F64) {
 
 // Writes lowered letters as the examples would, given the text that comes before them.
 pub fn Capitals.write(self, before: Str, lowered: [Char]) -> Text {
+  claim result.char_count() == lowered.size
+
   var text = "", place = Place.first
   for letter in before.chars { place = place_after(letter) }
-  for letter in lowered {
+  for at, letter in lowered {
+    invariant text.char_count() == at
+
     text.push_char(if @is_capital(place) { unicode.upper_char(letter) } else { letter })
     place = place_after(letter)
   }

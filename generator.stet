@@ -1,5 +1,6 @@
 // Invents names in batches.
 import random { Rng }
+import unicode
 import ./filters { Filter, Filters, Rules }
 import ./model { Model }
 import ./request { Drafter, Request, RequestError }
@@ -83,7 +84,7 @@ pub fn Generator.given(self) -> [Text] { @filters.admitted }
 // Invents `wanted.count` names, or as many as it can before the attempts run out.
 pub fn Generator.invent(edit self, wanted: Request, edit rng: Rng) -> Batch fails RequestError
     uses nothing {
-  claim @filters.rules == old @filters.rules and @model.examples == old @model.examples
+  claim @filters.rules == old @filters.rules and identical(@model, old @model)
   claim if succeeds {
     @given() == (old self).given() + result.names_so_far().map(name => name.text)
   } else {
@@ -93,6 +94,15 @@ pub fn Generator.invent(edit self, wanted: Request, edit rng: Rng) -> Batch fail
   claim if succeeds {
     every name in result.names_so_far() { wanted.is_framing(name.text) }
   }
+
+  // The length is the same whether or not the caller joins accents before counting.
+  claim if succeeds {
+    every name in result.names_so_far() {
+      unicode.nfc(name.text) == name.text and wanted.allows_length(@model, name.text.char_count())
+    }
+  }
+
+  claim (fails :no_room) == not wanted.has_room()
 
   claim if succeeds {
     match result {

@@ -31,29 +31,54 @@ fn Row.new(take chances: List<F64>) -> Row {
 
 fn Row.scaled(self, id: ContextId) -> F64 { @chances[id] / @peak }
 
-// `rows[n]` is for n letters to go, and `size_weights[n]` is how likely a middle of n letters is.
-pub type Plan { from: ContextId, rows: List<Row>, size_weights: List<F64> }
+// `rows[n]` is for n letters to go, and `size_weights[n]` is how likely a middle of `fewest + n`
+// letters is.
+pub type Plan {
+  from: ContextId,
+  rows: List<Row>,
+  pub readonly fewest: Size,
+  size_weights: List<F64>,
+}
+
+// The most letters that one of its middles can have.
+pub spec fn Plan.most(self) -> Int { @fewest + @size_weights.size - 1 }
 
 // Plans middles of `fewest` to `most` letters, between a lowered beginning and ending. Returns none
 // if the chain can't grow any.
 pub fn plan(habits: Chain, beginning: [Char], ending: [Char], fewest: Int, most: Int) -> Plan? {
+  require fewest >= 1
+  claim if result is some(planned) {
+    fewest == planned.fewest and fewest <= planned.most() <= most
+  }
+
   from = habits.after_all(chain.start, beginning)
   var rows: List<Row> = [Row(List.filled_by(habits.contexts.size, id => fit(habits, id, ending)))]
-  var log_weights: List<F64> = [-F64.infinity()], best = -F64.infinity(), log_scale = 0.0
+  var log_weights = List<F64>(), best = -F64.infinity(), log_scale = 0.0
   for size in 1..=most {
+    invariant log_weights.size == max(size - fewest, 0)
+    invariant log_weights.size > 0 or not best.is_finite()
+
     previous = rows[size - 1]
     log_scale += previous.peak.ln()
     if previous.peak == 0.0 or log_scale < best - negligible_log { break }
 
     row = next_row(habits, previous)
-    log_weight = if size < fewest { -F64.infinity() } else { row.chances[from].ln() + log_scale }
-    best = max(best, log_weight)
-    log_weights.push(log_weight)
+    if size >= fewest {
+      log_weight = row.chances[from].ln() + log_scale
+      best = max(best, log_weight)
+      log_weights.push(log_weight)
+    }
+
     rows.push(row)
   }
 
   if not best.is_finite() { return none }
-  Plan { from, rows, size_weights: log_weights.map(log_weight => (log_weight - best).exp()) }
+  Plan {
+    from,
+    rows,
+    fewest,
+    size_weights: log_weights.map(log_weight => (log_weight - best).exp()),
+  }
 }
 
 // How well the ending follows a context. Only the ratios between contexts matter.
@@ -83,7 +108,10 @@ fn next_row(habits: Chain, previous: Row) -> Row {
 
 // Grows one middle, in lower case. `habits` has to be the chain that the plan was made for.
 pub fn Plan.grow(self, habits: Chain, edit rng: Rng) -> List<Char> {
-  size = rng.weighted(@size_weights) else panic("a plan has a size that can be grown")
+  claim @fewest <= result.size <= @most()
+
+  extra = rng.weighted(@size_weights) else panic("a plan has a size that can be grown")
+  size = @fewest + extra
   var middle = List<Char>(), id = @from, weights = List<F64>()
   while middle.size < size {
     left = size - middle.size

@@ -29,8 +29,14 @@ pub type Model {
   internal capitals: Capitals,
 
   // The lengths of the examples that it learned from.
-  internal shortest: Size,
-  internal longest: Size,
+  internal readonly shortest: Size,
+  internal readonly longest: Size,
+}
+  claim 1 <= @shortest <= @longest
+  claim has_length(@examples, @shortest) and has_length(@examples, @longest)
+
+spec fn has_length(names: [Text], length: Int) -> Bool {
+  any name in names { letters.tidy(name).char_count() == length }
 }
 
 // Learns from one list. Each letter will depend on up to `order` letters before it, so a higher
@@ -53,8 +59,11 @@ pub fn Model.blend(styles: [Style], order: Order = default_order) -> Model fails
     top_weight = max(top_weight, style.weight)
   }
 
+  examples = styles.flat_map(style => style.names)
   var learned = Chain(order), learned_capitals = Capitals(), lengths = List<Size>()
   for style in styles {
+    invariant every length in lengths { length >= 1 and has_length(examples, length) }
+
     lessons = style.names.map(letters.tidy).filter(has_letter)
     if lessons.is_empty() or style.weight == 0.0 { continue }
 
@@ -62,6 +71,13 @@ pub fn Model.blend(styles: [Style], order: Order = default_order) -> Model fails
     weight = style.weight / top_weight / F64(lessons.size)
     if weight == 0.0 { continue }
     for name in lessons {
+      invariant every length in lengths { length >= 1 and has_length(examples, length) }
+
+      prove has_letter(name)
+      prove name.char_count() >= 1
+      prove has_length(style.names, name.char_count())
+      prove every given in style.names { examples.has(given) }
+      prove has_length(examples, name.char_count())
       learned.learn(letters.lowered(name), weight)
       learned_capitals.learn(name, weight)
       lengths.push(name.char_count())
@@ -69,7 +85,7 @@ pub fn Model.blend(styles: [Style], order: Order = default_order) -> Model fails
   }
 
   Model {
-    examples: styles.flat_map(style => style.names),
+    examples,
     chain: learned,
     capitals: learned_capitals,
     shortest: lengths.min() else fail :no_examples,
@@ -78,7 +94,11 @@ pub fn Model.blend(styles: [Style], order: Order = default_order) -> Model fails
 }
 
 // A blank line or a row of dashes has nothing to teach.
-fn has_letter(name: Str) -> Bool { letters.lowered(name).any(letters.stands_alone) }
+fn has_letter(name: Str) -> Bool {
+  claim if result { name.char_count() >= 1 }
+
+  letters.lowered(name).any(letters.stands_alone)
+}
 
 // How typical a name is, above 0 and up to 1: the geometric mean of the chances that the model
 // gives to each of its letters and to its end. Only compare scores from the same model.

@@ -46,6 +46,12 @@ test "a list with no weight teaches nothing" {
   expect blend_of(2.0, 0.0).score("Maui") == Model.learn(towns).score("Maui")
 }
 
+test "a list with no weight has no say in the lengths" {
+  expect (blend_of(1.0, 0.0).shortest, blend_of(1.0, 0.0).longest) == (6, 8)
+  expect (blend_of(0.0, 1.0).shortest, blend_of(0.0, 1.0).longest) == (4, 7)
+  expect (blend_of(1.0, 1.0).shortest, blend_of(1.0, 1.0).longest) == (4, 8)
+}
+
 test "a weight too small to count is like none" {
   expect blend_of(1e300, 1e-300).score("Maui") == Model.learn(towns).score("Maui")
 }

@@ -27,9 +27,33 @@ pub fn Request.attempt_limit(self) -> Int {
   @max_attempts else (@count * default_attempts_per_name)
 }
 
-// Whether a name has the beginning and the ending.
+// How many of a name's letters its beginning and its ending take up.
+pub spec fn Request.fixed_length(self) -> Int {
+  unicode.nfc(@beginning).char_count() + unicode.nfc(@ending).char_count()
+}
+
+// Whether a name has the beginning and the ending, with at least one letter between them.
 pub spec fn Request.is_framing(self, name: Str) -> Bool {
-  name.starts_with(unicode.nfc(@beginning)) and name.ends_with(unicode.nfc(@ending))
+  name.starts_with(unicode.nfc(@beginning))
+    and name.ends_with(unicode.nfc(@ending))
+    and name.char_count() > @fixed_length()
+}
+
+pub spec fn Request.allows_length(self, learned: Model, length: Int) -> Bool {
+  match @length {
+    :like_examples => learned.shortest <= length <= learned.longest + @fixed_length()
+    :exactly(wanted) => length == wanted
+    :between(low, high) => low <= length <= high
+  }
+}
+
+// Whether some length that it allows is more than the beginning and the ending take up.
+pub spec fn Request.has_room(self) -> Bool {
+  match @length {
+    :like_examples => true
+    :exactly(wanted) => wanted > @fixed_length()
+    :between(low, high) => low <= high and high > @fixed_length()
+  }
 }
 
 // A request that no number of attempts could meet.
@@ -45,13 +69,19 @@ RequestError is Shown {
 }
 
 // Makes names of the right shape, which the filters have yet to see.
-internal type Drafter { pub readonly beginning: Text, pub readonly ending: Text, plan: Plan }
+internal type Drafter { beginning: Text, ending: Text, plan: Plan }
+
+internal spec fn Drafter.is_for(self, learned: Model, request: Request) -> Bool {
+  @beginning == unicode.nfc(request.beginning)
+    and @ending == unicode.nfc(request.ending)
+    and @plan.fewest >= 1
+    and request.allows_length(learned, request.fixed_length() + @plan.fewest)
+    and request.allows_length(learned, request.fixed_length() + @plan.most())
+}
 
 internal fn Drafter.new(learned: Model, request: Request) -> Drafter fails RequestError {
-  claim if succeeds {
-    result.beginning == unicode.nfc(request.beginning)
-      and result.ending == unicode.nfc(request.ending)
-  }
+  claim if succeeds { result.is_for(learned, request) }
+  claim (fails :no_room) == not request.has_room()
 
   beginning = unicode.nfc(request.beginning)
   ending = unicode.nfc(request.ending)
@@ -74,6 +104,9 @@ internal fn Drafter.new(learned: Model, request: Request) -> Drafter fails Reque
 // `learned` has to be the model that the drafter was made for.
 internal fn Drafter.draft(self, learned: Model, edit rng: Rng) -> Text {
   claim result.starts_with(@beginning) and result.ends_with(@ending)
+  claim @plan.fewest
+    <= result.char_count() - @beginning.char_count() - @ending.char_count()
+    <= @plan.most()
 
   middle = learned.capitals.write(@beginning, @plan.grow(learned.chain, edit rng))
   @beginning + middle + @ending

@@ -9,14 +9,28 @@ fn drafts(request: Request, examples: [Text] = towns) -> List<Text> {
   names
 }
 
-fn lengths(request: Request) -> List<Int> {
-  Set.of(drafts(request).map(name => name.char_count())).keys().sorted()
+// These are counted as README.md says, with accents joined.
+fn lengths(request: Request, examples: [Text] = towns) -> List<Int> {
+  Set.of(drafts(request, examples).map(name => unicode.nfc(name).char_count())).keys().sorted()
 }
 
 test "names have every length in the range, and no other" {
   expect lengths(Request { count: 100, length: :exactly(9) }) == [9]
   expect lengths(Request { count: 100, length: :between(5, 7) }) == [5, 6, 7]
   expect lengths(Request { count: 500 }) == [3, 4, 5, 6, 7, 8, 9, 10]
+}
+
+test "lengths like the examples' leave out whitespace, loose accents and what teaches nothing" {
+  examples: List<Text> = [" aaa ", "a\u{301}aaaa", "-", "---------"]
+  expect lengths(Request { count: 300 }, examples) == [3, 4, 5]
+  expect lengths(Request { count: 300, ending: "a\u{301}" }, examples) == [3, 4, 5, 6]
+  expect lengths(Request { count: 300, beginning: "aa", ending: "a" }, examples) == [4, 5, 6, 7, 8]
+}
+
+test "a beginning and an ending don't share letters, even where they could" {
+  request = Request { count: 300, beginning: "Ab", ending: "ba" }
+  expect drafts(Request { ..request, length: :exactly(each(3, 4)) }) fails :no_room
+  expect lengths(Request { ..request, length: :between(1, 6) }, ["Aba", "Abba"]) == [5, 6]
 }
 
 test "a range can be as wide as an Int" {
