@@ -16,69 +16,76 @@ pub spec fn edit_distance(a: [Char], b: [Char]) -> Int {
   min(changed, min(edit_distance(a_rest, b), edit_distance(a, b_rest)) + 1)
 }
 
-// A node stands for the letters on the way to it from the root, which is node 0.
-type Node { is_word: Bool = false, branches: List<Branch> = [] }
+// A node stands for its `path`, the letters on the way to it from the root, which is node 0.
+type Node { path: ProofOnly<List<Char>>, is_word: Bool = false, branches: List<Branch> = [] }
 type Branch { letter: Char, node: Size }
 
 // The words are kept in a trie, so that those with the same start share the work of a search.
-pub type Words { nodes: List<Node> }
+pub type Words { nodes: List<Node>, pub readonly added: ProofOnly<List<List<Char>>> }
+  claim is_trie(@nodes)
 
-pub spec fn Words.has(self, word: [Char]) -> Bool { leads_to_word(@nodes, 0, word) }
+  // The trie has every word that was added, and no other.
+  claim every word in @added { leads_to_word(@nodes, 0, word) }
+  claim has_only(@nodes, @added)
 
-spec fn leads_to_word(nodes: [Node], at: Int, rest: [Char]) -> Bool {
-  decreases rest.size
+  // A proof's lists can be any size, but these were real ones, which hold at most 2^48 items.
+  claim every word in @added { word.size <= 1 << 48 }
 
-  if not 0 <= at < nodes.size { return false }
-  if rest.size == 0 { return nodes[at].is_word }
-  any branch in nodes[at].branches {
-    branch.letter == rest[0] and leads_to_word(nodes, branch.node, rest[1..])
-  }
+pub spec fn Words.has(self, word: [Char]) -> Bool { @added.has(word) }
+
+pub fn Words.new() -> Words {
+  claim result.added.size == 0
+
+  Words { nodes: [Node { path: proof_only([]) }], added: proof_only([]) }
 }
 
-pub fn Words.new() -> Words { Words { nodes: [Node {}] } }
-
 pub fn Words.add(edit self, word: [Char]) {
-  claim @has(word)
-  claim every other: List<Char> {
-    if (old self).has(other) { @has(other) }
-  }
+  claim @added == old @added + [word]
 
   var at: Size = 0
   spec var route: List<Int> = [0]
   for done, letter in word {
     invariant is_route(@nodes, route, word[..done]) and route[0] == 0 and route[done] == at
+    invariant is_trie(@nodes) and has_only(@nodes, @added) and only_grew(old @nodes, @nodes)
+    invariant at < @nodes.size and @nodes[at].path == word[..done]
 
-    at = @step_or_grow(at, letter)
+    at = step_or_grow(edit @nodes, at, letter)
     spec route = route + [Int(at)]
   }
 
   @nodes[at].is_word = true
   proof route_leads_to_word(@nodes, route, word)
-  prove every other: List<Char> {
-    if (old self).has(other) { @has(other) }
-  } by {
+  prove every other in @added { leads_to_word(@nodes, 0, other) } by {
     growing_keeps_words(old @nodes, @nodes, 0, other)
   }
+
+  @added = proof_only(@added + [word])
 }
 
-fn Words.step_or_grow(edit self, at: Size, letter: Char) -> Size {
-  claim only_grew(old @nodes, @nodes)
-  claim has_branch(@nodes, at, letter, result)
+fn step_or_grow(edit nodes: List<Node>, at: Size, letter: Char) -> Size {
+  proved require is_trie(nodes)
+  claim is_trie(nodes) and only_grew(old nodes, nodes)
+  claim has_branch(nodes, at, letter, result)
+  claim every id, node in nodes {
+    if id < old nodes.size {
+      node.path == (old nodes)[id].path and node.is_word == (old nodes)[id].is_word
+    } else {
+      not node.is_word
+    }
+  }
 
-  if @nodes[at].branches.first_where(branch => branch.letter == letter) is some(branch) {
+  if nodes[at].branches.first_where(branch => branch.letter == letter) is some(branch) {
     return branch.node
   }
 
-  node = @nodes.size
-  @nodes.push(Node {})
-  @nodes[at].branches.push(Branch { letter, node })
+  node = nodes.size
+  nodes.push(Node { path: proof_only(nodes[at].path + [letter]) })
+  nodes[at].branches.push(Branch { letter, node })
   node
 }
 
 pub fn Words.has_near(self, query: [Char], distance: Size) -> Bool {
-  claim every word: List<Char> {
-    if @has(word) and edit_distance(word, query) <= distance { result }
-  }
+  claim result == any word in @added { edit_distance(word, query) <= distance }
 
   @search(0, proof_only([]), query, distance, List.filled_by(query.size + 1, size => size))
 }
@@ -94,7 +101,11 @@ fn Words.search(
   row: [Int],
 ) -> Bool {
   proved require is_row(row, path, query)
+  proved require at < @nodes.size and @nodes[at].path == path
   claim result or is_far_below(@nodes, at, path, query, distance)
+  claim if result {
+    any word in @added { edit_distance(word, query) <= distance }
+  }
 
   proved require path.size <= query.size + distance
   claim terminates

@@ -1,5 +1,32 @@
-// Why a search of the trie misses no word that's near.
+// Why a search of the trie finds a word exactly when one that was added is near.
 part of nearness
+
+// What a trie holds.
+
+// Each branch leads to a node whose path is longer by the branch's letter.
+spec fn is_trie(nodes: [Node]) -> Bool {
+  nodes.size > 0 and nodes[0].path.size == 0 and every node in nodes {
+    every branch in node.branches {
+      branch.node < nodes.size and nodes[branch.node].path == node.path + [branch.letter]
+    }
+  }
+}
+
+spec fn has_only(nodes: [Node], words: [List<Char>]) -> Bool {
+  every node in nodes {
+    if node.is_word { words.has(node.path) }
+  }
+}
+
+spec fn leads_to_word(nodes: [Node], at: Int, rest: [Char]) -> Bool {
+  decreases rest.size
+
+  if not 0 <= at < nodes.size { return false }
+  if rest.size == 0 { return nodes[at].is_word }
+  any branch in nodes[at].branches {
+    branch.letter == rest[0] and leads_to_word(nodes, branch.node, rest[1..])
+  }
+}
 
 // Adding a word.
 
