@@ -3,6 +3,7 @@
 ## Open questions
 SPEC.md is a short brief, so these were decided without the owner.
 - **Is "ASHFORD" a copy of "Ashford"?** Taken as yes. Every filter ignores case, and how an accented letter was typed. Accents themselves count, so banning "ano" doesn't ban "año".
+- **Are the Turkish ı and İ the same letter as i?** Taken as yes. Which of them pair with I and i depends on the language, and the package isn't told that. So banning "ır" bans "Irmak", and also "Mira".
 - **Does a ban reach across a space or a hyphen?** Taken as no. Banning "newt" allows "New Town".
 - **Is swapping two letters one edit?** Taken as no. An edit adds, drops or changes one letter.
 - **How far back does "an earlier result" go?** Taken as every batch of the same generator.
@@ -20,6 +21,7 @@ SPEC.md is a short brief, so these were decided without the owner.
 - Whitespace around an example or a taken name is dropped, and a blank one is ignored.
 - An example with no letter or digit, such as "--", teaches nothing, but still isn't copied. The same goes for a style whose weight is 0.
 - A banned fragment is used as it's given, spaces included. An empty one bans nothing.
+- An accent that Unicode can't join to its letter is a letter of its own, in lengths, bans and edits. So banning "q" bans "q́".
 - For bans, "ß" is "ss". For edit distance it's one letter.
 - A beginning or an ending that contains a banned fragment isn't an error. The batch comes back empty, and blames the ban.
 - If several filters would reject a name, the first of banned, example, near_example, repeat, near_earlier and unjoined gets the blame. That order also breaks a tie for the top filter. If nothing was rejected, there's no top filter.

@@ -1,47 +1,79 @@
 // The fragments that a name mustn't contain.
-import unicode
+import ./letters { folded }
 
-// The form in which names and fragments are compared. Folding in full lets "ss" ban "ß" too.
-pub fn folded(text: Str) -> Text { unicode.fold_full(unicode.nfc(text)) }
-
-// A name has few parts and a list of rude words is long, so each part is looked up in a set.
-pub type Bans { fragments: Set<List<u8>>, longest: Size }
-  claim every fragment in @fragments { fragment.size <= @longest }
-
-pub spec fn Bans.has(self, folded_fragment: [u8]) -> Bool { @fragments.has(folded_fragment) }
+// Folding can join an accent to a fragment's last letter, as with J and a caron, and so hide it.
+// That's why each is also looked for just as it was given.
+pub spec fn is_banned(name: Str, fragments: [Text]) -> Bool {
+  any fragment in fragments {
+    shows(name, fragment) or shows(folded(name), folded(fragment))
+  }
+}
 
 // An empty fragment, as from a blank line in a file, bans nothing.
+spec fn shows(text: [u8], fragment: [u8]) -> Bool { fragment.size > 0 and text.contains(fragment) }
+
+pub type Bans { as_given: Parts, as_folded: Parts }
+
+pub spec fn Bans.is_for(self, fragments: [Text]) -> Bool {
+  @as_given.is_for(fragments) and @as_folded.is_for(fragments.map(fragment => folded(fragment)))
+}
+
 pub fn Bans.new(fragments: [Text]) -> Bans {
-  claim every fragment in fragments { result.has(folded(fragment)) }
+  claim result.is_for(fragments)
+
+  Bans { as_given: Parts(fragments), as_folded: Parts(fragments.map(fragment => folded(fragment))) }
+}
+
+pub fn Bans.forbids(self, name: Str) -> Bool {
+  claim every fragments: List<Text> {
+    if @is_for(fragments) { result == is_banned(name, fragments) }
+  }
+
+  @as_given.has_one_in(name) or @as_folded.has_one_in(folded(name))
+}
+
+// A name has few parts and a list of rude words is long, so each part is looked up in a set.
+type Parts { fragments: Set<List<u8>>, longest: Size }
+  claim every fragment in @fragments { fragment.size <= @longest }
+
+spec fn Parts.is_for(self, fragments: [Text]) -> Bool {
+  (every fragment in fragments { @fragments.has(fragment.bytes) }) and every part in @fragments {
+    any fragment in fragments { fragment.bytes == part }
+  }
+}
+
+fn Parts.new(fragments: [Text]) -> Parts {
+  claim result.is_for(fragments)
 
   var keys = Set<List<u8>>(), longest: Size = 0
   for fragment in fragments {
     invariant every key in keys { key.size <= longest }
-
-    key = folded(fragment)
-    keys.add(key.bytes)
-    longest = max(longest, key.size)
-  }
-
-  Bans { fragments: keys, longest }
-}
-
-pub fn Bans.forbids(self, name: Str) -> Bool {
-  claim result == any part in @fragments { part.size > 0 and folded(name).bytes.contains(part) }
-
-  key = folded(name)
-  for from in 0..key.size {
-    invariant every part in @fragments {
-      every at in 0..from { part.size == 0 or not appears_at(key.bytes, part, at) }
+    invariant every key in keys {
+      any given in fragments { given.bytes == key }
     }
 
-    if @has_one_at(key.bytes, from) { return true }
+    keys.add(fragment.bytes)
+    longest = max(longest, fragment.size)
+  }
+
+  Parts { fragments: keys, longest }
+}
+
+fn Parts.has_one_in(self, key: [u8]) -> Bool {
+  claim result == any part in @fragments { shows(key, part) }
+
+  for from in 0..key.size {
+    invariant every part in @fragments {
+      every at in 0..from { part.size == 0 or not appears_at(key, part, at) }
+    }
+
+    if @has_one_at(key, from) { return true }
   }
 
   false
 }
 
-fn Bans.has_one_at(self, key: [u8], from: Size) -> Bool {
+fn Parts.has_one_at(self, key: [u8], from: Size) -> Bool {
   require from < key.size
   claim result == any part in @fragments { part.size > 0 and appears_at(key, part, from) }
 

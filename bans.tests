@@ -1,3 +1,5 @@
+import ./helpers { changeable_letters, spellings }
+
 fn is_forbidden(name: Str, fragments: [Text]) -> Bool { Bans(fragments).forbids(name) }
 
 test is_forbidden {
@@ -14,6 +16,25 @@ test is_forbidden {
   "José", ["se\u{301}"]        => true
   "Jose\u{301}", ["É"]         => true
   "Año", ["ano"]               => false
+  "An\u{303}o", ["an"]         => false
+  "Irmak", ["ır"]              => true
+  "Kırka", ["KIR"]             => true
+  "İtmir", ["it"]              => true
+  "Αχαΐα", ["ΑΪ\u{301}Α"]      => true
+  "Αχαΐα", ["αι"]              => false
+
+  // Unicode can only join these accents once the letters before them are folded.
+  "AJ\u{30c}", ["AJ"]          => true
+  "kı\u{301}", ["kı"]          => true
+}
+
+test "a fragment is found however any letter in it is cased or typed" {
+  for letter in changeable_letters() {
+    fragment = "a{letter}z"
+    for spelling in spellings(fragment) {
+      expect is_forbidden("B{spelling}y", [fragment]) and is_forbidden("B{fragment}y", [spelling])
+    }
+  }
 }
 
 type Letter = Int where 0 <= it < 3

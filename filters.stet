@@ -1,7 +1,7 @@
 // Decides which names may be given out, and remembers those that were.
 import unicode
 import ./bans { Bans }
-import ./letters
+import ./letters { folded }
 import ./nearness { Words, edit_distance }
 
 // Why a name was rejected. If several apply, the first in this table gets the blame.
@@ -38,7 +38,7 @@ pub type Filters {
   pub readonly examples: List<Text>,
   pub readonly admitted: List<Text>,
 }
-  claim every fragment in @rules.banned { @bans.has(bans.folded(fragment)) }
+  claim @bans.is_for(@rules.banned)
   claim every name in @examples { key(name).is_empty() or @example_words.has(key(name)) }
   claim every name in @rules.taken { key(name).is_empty() or @earlier_words.has(key(name)) }
   claim every name in @admitted { @earlier_words.has(key(name)) }
@@ -62,8 +62,11 @@ pub type Filters {
   }
   claim every name in @admitted {
     every fragment in @rules.banned {
-      bans.folded(fragment).is_empty() or not bans.folded(name).contains(bans.folded(fragment))
+      folded(fragment).is_empty() or not folded(name).contains(folded(fragment))
     }
+  }
+  claim every name in @admitted {
+    every fragment in @rules.banned { fragment.is_empty() or not name.contains(fragment) }
   }
 
 pub fn Filters.new(examples: [Text], take rules: Rules) -> Filters {

@@ -1,4 +1,5 @@
 // Plain versions to test against. They call none of the package's code.
+import unicode
 
 // The textbook table of edit distances.
 pub fn plain_distance(a: [Char], b: [Char]) -> Int {
@@ -11,6 +12,45 @@ pub fn plain_distance(a: [Char], b: [Char]) -> Int {
   }
 
   cells[a.size][b.size]
+}
+
+// Every character that has another case, or can be typed as a letter and accents. Korean's 11,172
+// syllables all come apart by one formula, so a few stand for the rest.
+pub fn changeable_letters() -> List<Text> {
+  var found: List<Text> = ["가", "각", "힣"]
+  for code in 0..0x2_0000 {
+    letter = Char.of(u32(code)) else continue
+    if letter is '가'..='힣' { continue }
+
+    text = "{letter}"
+    if unicode.is_lower(letter)
+        or unicode.lower_char(letter) != letter
+        or unicode.nfd(text) != text {
+      found.push(text)
+    }
+  }
+
+  found
+}
+
+// The ways to write a text that differ only in case, or in how its accents were typed.
+pub fn spellings(text: Str) -> List<Text> {
+  var found = Set<Text>()
+  for typed in [unicode.nfc(text), unicode.nfd(text)] {
+    capitals = typed.chars.map(letter => "{unicode.upper_char(letter)}").join("")
+    cases = [
+      typed,
+      capitals,
+      unicode.upper(typed),
+      unicode.lower(typed),
+      unicode.lower_simple(typed),
+    ]
+    for cased in cases {
+      found.extend([cased, unicode.nfc(cased), unicode.nfd(cased)])
+    }
+  }
+
+  found.keys()
 }
 
 pub const towns: List<Text> = [

@@ -4,6 +4,14 @@ import unicode
 // Drops the whitespace around a name, and joins each accent to its letter where Unicode can.
 pub fn tidy(name: Str) -> Text { unicode.nfc(unicode.trim(name)) }
 
+// A form that's the same however a text is cased, and however its accents were typed. Folding in
+// full makes "ß" into "ss". Turkish pairs I with ı and İ with i, where other languages pair I with
+// i, so all four have to be one letter.
+pub fn folded(text: Str) -> Text {
+  apart = unicode.fold_full(unicode.nfd(text))
+  unicode.nfc(apart.replace("ı", "i").replace("i\u{307}", "i"))
+}
+
 // The letters whose habits are learned. They're in lower case, so that the B of "Bath" and the b of
 // "Derby" teach each other.
 pub fn lowered(text: Str) -> List<Char> { text.chars.map(lower) }
