@@ -22,7 +22,7 @@ SPEC.md is a short brief, so these were decided without the owner.
 - An example with no letter or digit, such as "--", teaches nothing, but still isn't copied. The same goes for a style whose weight is 0.
 - A banned fragment is used as it's given, spaces included. An empty one bans nothing.
 - An accent that Unicode can't join to its letter is a letter of its own, in lengths, bans and edits. So banning "q" bans "q́".
-- For bans, "ß" is "ss". For edit distance it's one letter.
+- For bans and copies, "ß" is "ss". For edit distance it's one letter, and so is any other whose capital is written as two, such as "ΐ".
 - A beginning or an ending that contains a banned fragment isn't an error. The batch comes back empty, and blames the ban.
 - If several filters would reject a name, the first of banned, example, near_example, repeat, near_earlier and unjoined gets the blame. That order also breaks a tie for the top filter. If nothing was rejected, there's no top filter.
 - A name that NFC would change, by joining or reordering its accents, is rejected as unjoined and isn't mended, since that could change its length, its beginning or its ending.

@@ -2,7 +2,7 @@
 import unicode
 import ./bans { Bans }
 import ./letters { folded }
-import ./nearness { Words, edit_distance }
+import ./roster { Roster, is_copy, is_near, without_blanks }
 
 // Why a name was rejected. If several apply, the first in this table gets the blame.
 pub table Filter | reason: Str {
@@ -26,38 +26,33 @@ pub data Rules {
   taken: List<Text> = [],
 }
 
-// The letters by which names are compared. Each is folded to exactly one, so that ignoring case can
-// only bring two names nearer.
-pub fn key(name: Str) -> List<Char> { letters.tidy(name).chars.map(unicode.fold_char) }
+spec fn are_apart(a: Str, b: Str, distance: Int) -> Bool {
+  not is_copy(a, b) and not is_near(a, b, distance)
+}
 
 pub type Filters {
   pub readonly rules: Rules,
   bans: Bans,
-  example_words: Words,
-  earlier_words: Words,
+  example_roster: Roster,
+  earlier_roster: Roster,
   pub readonly examples: List<Text>,
   pub readonly admitted: List<Text>,
 }
   claim @bans.is_for(@rules.banned)
-  claim every name in @examples { key(name).is_empty() or @example_words.has(key(name)) }
-  claim every name in @rules.taken { key(name).is_empty() or @earlier_words.has(key(name)) }
-  claim every name in @admitted { @earlier_words.has(key(name)) }
+  claim @example_roster.names == without_blanks(@examples)
+  claim @earlier_roster.names == without_blanks(@rules.taken) + @admitted
 
   // What holds of all the names that were ever admitted.
   claim every name in @admitted { unicode.nfc(name) == name }
   claim every name in @admitted {
-    every other in @examples {
-      key(other).is_empty() or edit_distance(key(other), key(name)) > @rules.distance
-    }
+    every other in without_blanks(@examples) { are_apart(other, name, @rules.distance) }
   }
   claim every name in @admitted {
-    every other in @rules.taken {
-      key(other).is_empty() or edit_distance(key(other), key(name)) > @rules.distance
-    }
+    every other in without_blanks(@rules.taken) { are_apart(other, name, @rules.distance) }
   }
   claim every later in 0..@admitted.size {
     every earlier in 0..later {
-      edit_distance(key(@admitted[earlier]), key(@admitted[later])) > @rules.distance
+      are_apart(@admitted[earlier], @admitted[later], @rules.distance)
     }
   }
   claim every name in @admitted {
@@ -74,25 +69,12 @@ pub fn Filters.new(examples: [Text], take rules: Rules) -> Filters {
 
   Filters {
     bans: Bans(rules.banned),
-    example_words: words_of(examples),
-    earlier_words: words_of(rules.taken),
+    example_roster: Roster(examples),
+    earlier_roster: Roster(rules.taken),
     rules,
     examples,
     admitted: [],
   }
-}
-
-fn words_of(names: [Text]) -> Words {
-  claim every name in names { key(name).is_empty() or result.has(key(name)) }
-
-  var words = Words()
-  for name in names {
-    // A blank line isn't a name, and would rule out all the shortest ones.
-    word = key(name)
-    if not word.is_empty() { words.add(word) }
-  }
-
-  words
 }
 
 // Returns the filter that rejects the name. If none does, it counts as an earlier name from now on.
@@ -102,17 +84,18 @@ pub fn Filters.admit(edit self, name: Str) -> Filter? {
 
   if @bans.forbids(name) { return :banned }
 
-  word = key(name)
-  if @example_words.has_near(word, 0) { return :example }
-  if @example_words.has_near(word, @rules.distance) { return :near_example }
-  if @earlier_words.has_near(word, 0) { return :repeat }
-  if @earlier_words.has_near(word, @rules.distance) { return :near_earlier }
+  identity = roster.identity(name)
+  word = roster.key(name)
+  if @example_roster.has_identity(identity) { return :example }
+  if @example_roster.has_key_near(word, @rules.distance) { return :near_example }
+  if @earlier_roster.has_identity(identity) { return :repeat }
+  if @earlier_roster.has_key_near(word, @rules.distance) { return :near_earlier }
 
   // An accent can land after a letter that Unicode joins it to. The name would then be shorter than
   // it was planned to be, and might lose its beginning or its ending.
   if unicode.nfc(name) != name { return :unjoined }
 
-  @earlier_words.add(word)
+  @earlier_roster.add(name)
   @admitted.push(name)
   none
 }

@@ -1,3 +1,5 @@
+import ./helpers { changeable_letters, spellings }
+
 test "each filter is named when it rejects a name" {
   var filters = Filters(["Ashford"], Rules { banned: ["mud"] })
   expect filters.admit("Mudford") == :banned
@@ -25,6 +27,39 @@ test "case, stray whitespace and how an accent is typed don't hide a copy" {
   var filters = Filters([" JOSE\u{301}\r", "ΟΔΟΣ"], Rules { distance: 0 })
   expect filters.admit("José") == :example and filters.admit("Οδος") == :example
   expect filters.admit("Jose") is none
+}
+
+fn verdict_on(name: Str, example: Str) -> Filter? {
+  var filters = Filters([example], Rules {})
+  filters.admit(name)
+}
+
+test verdict_on {
+  "Irmak", "ırmak"           => :example
+  "Kırıkkale", "KIRIKKALE"   => :example
+  "İzmir", "İZMİR"           => :example
+  "İzmit", "İZMİR"           => :near_example
+  "Straße", "STRASSE"        => :example
+  "Αχαΐα", "ΑΧΑΪ\u{301}Α"    => :example
+  "J\u{30c}an", "Q\u{30c}an" => :near_example
+}
+
+test "a copy is found however any letter in it is cased or typed" {
+  for letter in changeable_letters() {
+    var filters = Filters(["a{letter}z"], Rules { distance: 0, taken: ["b{letter}z"] })
+    for spelling in spellings("a{letter}z") { expect filters.admit(spelling) == :example }
+    for spelling in spellings("b{letter}z") { expect filters.admit(spelling) == :repeat }
+  }
+}
+
+test "no letter's case costs an edit, and nor does typing its accents apart" {
+  for letter in changeable_letters() {
+    joined = unicode.nfc(letter)
+    capital = joined.chars.map(part => "{unicode.upper_char(part)}").join("")
+    for other in [capital, unicode.lower_simple(joined), unicode.nfd(letter)] {
+      expect verdict_on("a{other}y", "a{letter}z") == :near_example
+    }
+  }
 }
 
 test "a letter whose capital is two letters is still one edit" {

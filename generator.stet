@@ -67,7 +67,7 @@ pub type Generator { pub readonly model: Model, filters: Filters }
     every earlier in 0..later { @given()[earlier] != @given()[later] }
   }
   claim every name in @given() {
-    filters.key(name).is_empty() or not @model.examples.has(name)
+    unicode.trim(name).is_empty() or not @model.examples.has(name)
   }
 
 pub fn Generator.new(take learned: Model, rules: Rules = Rules {}) -> Generator uses nothing {

@@ -12,6 +12,11 @@ pub fn folded(text: Str) -> Text {
   unicode.nfc(apart.replace("ı", "i").replace("i\u{307}", "i"))
 }
 
+// The same for one letter, which stays one letter.
+pub fn fold(letter: Char) -> Char {
+  if letter is 'ı' | 'İ' { 'i' } else { unicode.fold_char(letter) }
+}
+
 // The letters whose habits are learned. They're in lower case, so that the B of "Bath" and the b of
 // "Derby" teach each other.
 pub fn lowered(text: Str) -> List<Char> { text.chars.map(lower) }

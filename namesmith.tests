@@ -136,6 +136,13 @@ test "a style with no weight lends no letters, but its names still aren't copied
   expect texts(batch).sorted() == ["aa", "ba", "bb"]
 }
 
+test "a capital that the generator writes doesn't hide a copy or a ban" {
+  examples: List<Text> = ["ıa", "Aı", "Aaıı"]
+  request = Request { count: 9, length: :exactly(2) }
+  expect texts(batch_of(request, Rules { distance: 0 }, examples)).sorted() == ["Aa", "Iı"]
+  expect texts(batch_of(request, Rules { distance: 0, banned: ["ıı"] }, examples)) == ["Aa"]
+}
+
 test "a blend's names follow its weights" {
   styles = [
     Style { names: towns, weight: 3.0 },

@@ -28,10 +28,8 @@ pub type Words { nodes: List<Node>, pub readonly added: ProofOnly<List<List<Char
   claim every word in @added { leads_to_word(@nodes, 0, word) }
   claim has_only(@nodes, @added)
 
-  // A proof's lists can be any size, but these were real ones, which hold at most 2^48 items.
-  claim every word in @added { word.size <= 1 << 48 }
-
-pub spec fn Words.has(self, word: [Char]) -> Bool { @added.has(word) }
+  // A proof's lists can be any size, but these were real ones.
+  claim every word in @added { word.size <= Size.max_items() }
 
 pub fn Words.new() -> Words {
   claim result.added.size == 0
