@@ -1,6 +1,6 @@
 // Decides which names may be given out, and remembers those that were.
 import unicode
-import ./bans { Bans }
+import ./bans { Bans, is_banned }
 import ./letters { folded }
 import ./roster { Roster, is_copy, is_near, without_blanks }
 
@@ -28,6 +28,21 @@ pub data Rules {
 
 spec fn are_apart(a: Str, b: Str, distance: Int) -> Bool {
   not is_copy(a, b) and not is_near(a, b, distance)
+}
+
+// The first rule that a name breaks, if `given` were the names before it.
+pub spec fn first_broken(name: Str, rules: Rules, examples: [Text], given: [Text]) -> Filter? {
+  if is_banned(name, rules.banned) { return :banned }
+  if (any other in without_blanks(examples) { is_copy(other, name) }) { return :example }
+  if (any other in without_blanks(examples) { is_near(other, name, rules.distance) }) {
+    return :near_example
+  }
+
+  earlier = without_blanks(rules.taken) + given
+  if (any other in earlier { is_copy(other, name) }) { return :repeat }
+  if (any other in earlier { is_near(other, name, rules.distance) }) { return :near_earlier }
+  if unicode.nfc(name) != name { return :unjoined }
+  none
 }
 
 pub type Filters {
@@ -79,6 +94,7 @@ pub fn Filters.new(examples: [Text], take rules: Rules) -> Filters {
 
 // Returns the filter that rejects the name. If none does, it counts as an earlier name from now on.
 pub fn Filters.admit(edit self, name: Str) -> Filter? {
+  claim result == first_broken(name, @rules, @examples, old @admitted)
   claim @admitted == if result is none { old @admitted + [name] } else { old @admitted }
   claim @rules == old @rules and @examples == old @examples
 
