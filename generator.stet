@@ -38,6 +38,12 @@ pub fn Shortfall.top_filter(self) -> Filter? {
     every filter: Filter { @rejected_by(filter) <= @rejected_by(top) }
   }
 
+  claim if result is some(top) {
+    every filter: Filter {
+      if Int(filter) < Int(top) { @rejected_by(filter) < @rejected_by(top) }
+    }
+  }
+
   var top: Filter? = none, most = 0
   for filter in Filter.all {
     if @rejected_by(filter) > most {
@@ -114,11 +120,27 @@ pub fn Generator.invent(edit self, wanted: Request, edit rng: Rng) -> Batch fail
     }
   }
 
+  // These count the calls themselves, so they cover a full batch too, which reports no attempts.
+  claim Drafter.draft.calls.size <= wanted.attempt_limit()
+  claim Filters.admit.calls.size == Drafter.draft.calls.size
+  claim before Filters.admit(_, tried) { last Drafter.draft returned tried }
+
+  // The report is of what happened. `admit` claims that its answer is the first rule that's broken.
+  claim if succeeds and result is :short(shortfall) {
+    shortfall.attempts == Drafter.draft.calls.size and every filter: Filter {
+      shortfall.rejected_by(filter) == times_blamed(filter, Filters.admit.calls)
+    }
+  }
+
   drafter = Drafter(@model, wanted)
   var names = List<Name>(), rejections = Map<Filter, Int>(), attempts: Size = 0
   while names.size < wanted.count and attempts < wanted.attempt_limit() {
     // Every attempt ends as a name or as one filter's rejection.
     invariant attempts == names.size + rejections.values().sum()
+    invariant attempts == Drafter.draft.calls.size and attempts == Filters.admit.calls.size
+    invariant every filter: Filter {
+      (rejections.get(filter) else 0) == times_blamed(filter, Filters.admit.calls)
+    }
 
     attempts += 1
 
@@ -133,4 +155,8 @@ pub fn Generator.invent(edit self, wanted: Request, edit rng: Rng) -> Batch fail
 
   if names.size == wanted.count { return :full(names) }
   :short(Shortfall { names, wanted: wanted.count, attempts, rejections })
+}
+
+spec fn times_blamed(filter: Filter, calls: [CallOf<Filters.admit>]) -> Int {
+  calls.count(call => call.result is some(some(blamed)) and blamed == filter)
 }

@@ -129,6 +129,26 @@ test "a tie between filters goes to the first" {
   expect Shortfall { names: [], wanted: 1, attempts: 5, rejections }.top_filter() == :example
 }
 
+fn complaint(filter: Filter) -> Text {
+  shortfall = Shortfall {
+    names: [],
+    wanted: 1,
+    attempts: 2,
+    rejections: Map.of_pairs([(filter, 2)]),
+  }
+
+  "{shortfall}".trim_prefix("made 0 of 1 names in 2 attempts, of which ")
+}
+
+test complaint {
+  :banned       => "2 had a banned fragment"
+  :example      => "2 copied an example"
+  :near_example => "2 were too near an example"
+  :repeat       => "2 repeated an earlier name"
+  :near_earlier => "2 were too near an earlier name"
+  :unjoined     => "2 had letters that would join into one"
+}
+
 test "a style with no weight lends no letters, but its names still aren't copied" {
   styles = [Style { names: ["aabb", "bbaa"] }, Style { names: ["ab", "xy"], weight: 0.0 }]
   var smith = Generator(Model.blend(styles), Rules { distance: 0 }), rng = random.new(1)

@@ -24,6 +24,8 @@ pub data Request {
 }
 
 pub fn Request.attempt_limit(self) -> Int {
+  claim if @max_attempts is some(most) { result == most } else { result == 100 * @count }
+
   @max_attempts else (@count * default_attempts_per_name)
 }
 
