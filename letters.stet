@@ -14,7 +14,8 @@ pub fn folded(text: Str) -> Text {
 
 // The same for one letter, which stays one letter.
 pub fn fold(letter: Char) -> Char {
-  if letter is 'ı' | 'İ' { 'i' } else { unicode.fold_char(letter) }
+  small = unicode.fold_char(letter)
+  if small is 'ı' | 'İ' { 'i' } else { small }
 }
 
 // The letters whose habits are learned. They're in lower case, so that the B of "Bath" and the b of

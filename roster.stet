@@ -8,7 +8,11 @@ pub fn identity(name: Str) -> Text { letters.folded(unicode.trim(name)) }
 
 // The letters between which edits are counted. Each is folded to exactly one, so that ignoring case
 // can only bring two names nearer.
-pub fn key(name: Str) -> List<Char> { letters.tidy(name).chars.map(letters.fold) }
+pub fn key(name: Str) -> List<Char> {
+  claim result == unicode.nfc(unicode.trim(name)).char_list().map(letters.fold)
+
+  letters.tidy(name).chars.map(letters.fold)
+}
 
 pub spec fn is_copy(a: Str, b: Str) -> Bool { identity(a) == identity(b) }
 

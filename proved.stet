@@ -1,0 +1,86 @@
+// The filters' claims are about names in the forms that they're compared in. These laws say, in
+// Unicode's terms, that putting a name in those forms lets nothing slip past.
+import unicode
+import unicode/forms
+import ./bans { is_banned }
+import ./letters { folded, tidy }
+import ./nearness { edit_distance }
+import ./roster { identity, key }
+
+// This is Unicode's test of whether two texts match, apart from case and how accents were typed.
+pub proof fn case_hides_no_copy(a: Str, b: Str) {
+  require unicode.fold_full(unicode.nfd(unicode.trim(a)))
+    == unicode.fold_full(unicode.nfd(unicode.trim(b)))
+  claim identity(a) == identity(b)
+}
+
+pub proof fn a_fragments_case_is_ignored(a: Str, b: Str) {
+  require unicode.fold_full(unicode.nfd(a)) == unicode.fold_full(unicode.nfd(b))
+  claim folded(a) == folded(b)
+}
+
+pub proof fn joining_accents_changes_no_folding(text: Str) {
+  claim folded(unicode.nfc(text)) == folded(text)
+
+  joined = unicode.nfc(text)
+  forms.form_matches_spec(:nfc, text)
+  forms.form_is_idempotent(:nfc, text)
+  forms.same_form_iff_equivalent(:nfc, joined, text)
+  forms.form_matches_spec(:nfd, text)
+  forms.form_matches_spec(:nfd, joined)
+  unicode.utf8_round_trips_text(unicode.nfd(text))
+  unicode.utf8_round_trips_text(unicode.nfd(joined))
+  prove unicode.nfd(joined) == unicode.nfd(text)
+}
+
+pub proof fn loose_accents_cost_no_edit(a: Str, b: Str) {
+  require unicode.nfd(unicode.trim(a)) == unicode.nfd(unicode.trim(b))
+  claim key(a) == key(b)
+
+  forms.form_matches_spec(:nfd, unicode.trim(a))
+  forms.form_matches_spec(:nfd, unicode.trim(b))
+  forms.same_form_iff_equivalent(:nfc, unicode.trim(a), unicode.trim(b))
+  forms.form_matches_spec(:nfc, unicode.trim(a))
+  forms.form_matches_spec(:nfc, unicode.trim(b))
+  unicode.utf8_round_trips_text(tidy(a))
+  unicode.utf8_round_trips_text(tidy(b))
+  prove tidy(a) == tidy(b)
+}
+
+pub proof fn case_costs_no_edit(a: Str, b: Str) {
+  spec first = unicode.nfc(unicode.trim(a)).char_list()
+  spec second = unicode.nfc(unicode.trim(b)).char_list()
+  claim edit_distance(key(a), key(b))
+    <= edit_distance(first.map(unicode.fold_char), second.map(unicode.fold_char))
+
+  merging_brings_nearer(first.map(unicode.fold_char), second.map(unicode.fold_char), key(a), key(b))
+}
+
+// So names whose keys are far apart are also far apart as they're written.
+pub proof fn folding_adds_no_edit(a: Str, b: Str) {
+  spec first = unicode.nfc(unicode.trim(a)).char_list()
+  spec second = unicode.nfc(unicode.trim(b)).char_list()
+  claim edit_distance(key(a), key(b)) <= edit_distance(first, second)
+
+  merging_brings_nearer(first, second, key(a), key(b))
+}
+
+// Two words come no further apart if every pair of their letters that matched still does.
+proof fn merging_brings_nearer(a: [Char], b: [Char], new_a: [Char], new_b: [Char]) {
+  require new_a.size == a.size and new_b.size == b.size
+  require every i in 0..a.size {
+    every j in 0..b.size {
+      if a[i] == b[j] { new_a[i] == new_b[j] }
+    }
+  }
+
+  claim edit_distance(new_a, new_b) <= edit_distance(a, b)
+  decreases a.size + b.size
+
+  if a.size > 0 and b.size > 0 {
+    (i, j) = (a.size - 1, b.size - 1)
+    merging_brings_nearer(a[..i], b[..j], new_a[..i], new_b[..j])
+    merging_brings_nearer(a[..i], b, new_a[..i], new_b)
+    merging_brings_nearer(a, b[..j], new_a, new_b[..j])
+  }
+}
