@@ -230,3 +230,33 @@ test "every rule holds over a run of batches" (
     }
   }
 }
+
+type Extra = Int where 1 <= it <= 8
+type Lightness = Int where 0 <= it <= 330
+type AnyLists = List<(List<Text>, Lightness)> where it.size <= 3
+
+test "any texts and any weights give a batch, of names as long as README.md counts them" (
+  lists: AnyLists,
+  beginning: Text,
+  ending: Text,
+  extra: Extra,
+  seed: Int,
+) {
+  var styles = lists.map(((names, lightness)) => Style { names, weight: 0.1.pow(F64(lightness)) })
+  styles.push(Style { names: ["Ely"] })
+  length = unicode.nfc(beginning).char_count() + unicode.nfc(ending).char_count() + extra
+  request = Request { count: 3, length: :exactly(length), beginning, ending, max_attempts: 10 }
+  var smith = Generator(Model.blend(styles)), rng = random.new(seed)
+  for name in texts(smith.invent(request, edit rng)) {
+    expect unicode.nfc(name).char_count() == length
+  }
+}
+
+test "a list that's almost weightless can be the only way to a length" {
+  // The heavy list has no consonant, so every way to a final y has a chance as small as the weight.
+  weight = each(1e-100, 1e-300, 1e-320)
+  styles = [Style { names: ["Ao!?"] }, Style { names: ["Xy"], weight }]
+  var smith = Generator(Model.blend(styles), Rules { distance: 0 }), rng = random.new(1)
+  batch = smith.invent(Request { count: 9, length: :exactly(2) }, edit rng)
+  expect texts(batch).sorted() == ["Ay", "Oy"]
+}
