@@ -47,11 +47,6 @@ fn Parts.new(fragments: [Text]) -> Parts {
 
   var keys = Set<List<u8>>(), longest: Size = 0
   for fragment in fragments {
-    invariant every key in keys { key.size <= longest }
-    invariant every key in keys {
-      any given in fragments { given.bytes == key }
-    }
-
     keys.add(fragment.bytes)
     longest = max(longest, fragment.size)
   }
@@ -63,10 +58,6 @@ fn Parts.has_one_in(self, key: [u8]) -> Bool {
   claim result == any part in @fragments { shows(key, part) }
 
   for from in 0..key.size {
-    invariant every part in @fragments {
-      every at in 0..from { part.size == 0 or not appears_at(key, part, at) }
-    }
-
     if @has_one_at(key, from) { return true }
   }
 

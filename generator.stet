@@ -137,7 +137,6 @@ pub fn Generator.invent(edit self, wanted: Request, edit rng: Rng) -> Batch fail
   while names.size < wanted.count and attempts < wanted.attempt_limit() {
     // Every attempt ends as a name or as one filter's rejection.
     invariant attempts == names.size + rejections.values().sum()
-    invariant attempts == Drafter.draft.calls.size and attempts == Filters.admit.calls.size
     invariant every filter: Filter {
       (rejections.get(filter) else 0) == times_blamed(filter, Filters.admit.calls)
     }

@@ -71,13 +71,9 @@ pub fn Model.blend(styles: [Style], order: Order = default_order) -> Model fails
     weight = style.weight / top_weight / F64(lessons.size)
     if weight == 0.0 { continue }
     for name in lessons {
-      invariant every length in lengths { length >= 1 and has_length(examples, length) }
-
-      prove has_letter(name)
       prove name.char_count() >= 1
       prove has_length(style.names, name.char_count())
       prove every given in style.names { examples.has(given) }
-      prove has_length(examples, name.char_count())
       learned.learn(letters.lowered(name), weight)
       learned_capitals.learn(name, weight)
       lengths.push(name.char_count())

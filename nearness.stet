@@ -44,8 +44,10 @@ pub fn Words.add(edit self, word: [Char]) {
   spec var route: List<Int> = [0]
   for done, letter in word {
     invariant is_route(@nodes, route, word[..done]) and route[0] == 0 and route[done] == at
-    invariant is_trie(@nodes) and has_only(@nodes, @added) and only_grew(old @nodes, @nodes)
     invariant at < @nodes.size and @nodes[at].path == word[..done]
+
+    // The nodes that are made on the way aren't words, so none is gained or lost yet.
+    invariant is_trie(@nodes) and has_only(@nodes, @added) and only_grew(old @nodes, @nodes)
 
     at = step_or_grow(edit @nodes, at, letter)
     spec route = route + [Int(at)]
@@ -115,6 +117,7 @@ fn Words.search(
 
   var next = List.filled(row.size, 0)
   for branch in node.branches {
+    // One row is reused for every branch.
     invariant next.size == row.size
 
     // More letters never bring a word nearer than the least of its row.

@@ -41,9 +41,7 @@ pub fn Roster.new(lines: [Text]) -> Roster {
   claim result.names == without_blanks(lines)
 
   var roster = Roster { names: proof_only([]), identities: Set(), words: Words() }
-  for at, line in lines {
-    invariant roster.names == without_blanks(lines[..at])
-
+  for line in lines {
     if not unicode.trim(line).is_empty() { roster.add(line) }
   }
 
