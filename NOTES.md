@@ -13,9 +13,10 @@ SPEC.md is a short brief, so these were decided without the owner.
 1. I never get one of my examples back, or a name within my edit distance of one.
 2. I never get the same name twice, or two names within my edit distance of each other, even in different batches.
 3. No name contains a fragment that I banned, even one that runs into the beginning or the ending that I asked for.
-4. Every name has the length, the beginning and the ending that I asked for.
+4. Every name has the length, the beginning and the ending that I asked for, with at least one invented letter between them. Joining its accents doesn't change that.
 5. A batch has as many names as I asked for, or else says that it's short, and which filter rejected the most. It never tries more often than I allowed.
 6. The same examples, requests and random numbers give me the same names.
+7. A name is only rejected if it breaks a rule, and is counted under a filter that it broke.
 
 ## Other rules
 - Whitespace around an example or a taken name is dropped, and a blank one is ignored.

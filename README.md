@@ -75,11 +75,23 @@ On one core, from the demo's fifty English towns:
 Learning a million examples takes 4 s. Each call of `invent` first makes a plan, whose time and memory grow with the size of the model times the length of the names. So ask for one large batch and not many small ones, and if strangers choose the length or the count, limit them first.
 
 ## What's proved
-- Of all the names that a generator gives out, in any batch, none is within the distance of an example, of a taken name or of another of them. None is given twice.
-- None contains a banned fragment.
-- Each has the beginning and the ending that were asked for.
-- A full batch has exactly the count. A short one has fewer, used exactly the attempts that were allowed, and counts each attempt as a name or a rejection. No filter has a higher count than the one that it blames.
+These are about calls that return, and rely on the claims of Stet's unicode and random packages. They leave out blank examples, blank taken names and empty fragments.
 
-The first two are proved of names and fragments in the form that they're compared in, with case folded and accents joined, and leave out blank examples and empty fragments. Putting them in that form is only tested. All are about calls that return.
+| Proved | Where the proof stops |
+|-|-|
+| Of all the names that a generator gives out, in any batch, none is a copy of an example, a taken name or another of them, or is within the distance of one. That holds as the names are written, once they're trimmed and their accents are joined, and also with case ignored as Unicode does by default. | That the Turkish ı and İ count as i is only tested. |
+| No name contains a banned fragment just as you gave it, or once both are folded. Texts that Unicode matches apart from case, or from how their accents were typed, are folded alike. | That a fragment in another case is still there when the name around it is folded is only tested. |
+| Each name has the beginning and the ending, with at least one letter between them, and a length that was asked for. | That joining accents wouldn't shorten a name is checked on every attempt, by the `:unjoined` filter. The limits of `:like_examples` are proved to be the lengths of examples. That they're the shortest and the longest is only tested. |
+| `invent` fails with `:no_room` exactly when the length leaves none. A failure gives out no names. | When it fails with `:out_of_reach` is only tested. |
+| An attempt is rejected exactly when it breaks a rule, and is counted under the first filter whose rule it breaks. | The rules compare folded names. That folding keeps different letters apart, as with n and ñ, is only tested. |
+| No batch makes more attempts than were allowed. A full one has exactly the count. A short one has fewer, used every attempt, and has each filter's true count. It blames the one with the highest, or the first of those that tie. | The wording of its message is only tested. So is that the attempts vary enough for batches to fill. |
 
-These are only tested: that names have the length that was asked for, that a good name isn't rejected and so batches do fill, that a rejection is counted under the right filter, that the same seed gives the same names, and all of the learning, blending, capitals and scores. The tests compare the search for near names, the bans and the growing with plain versions, and a script measures every pair of 5,000 names.
+The compiler checks that learning and inventing use no clock, file or random numbers but the caller's.
+
+## What's only tested
+Besides the right-hand column, that's all of the learning, blending, capitals and scores, that a seed keeps its names from one version to the next, and that nothing panics or runs forever. The indexes and sums that aren't proved safe are checked at run time.
+
+- Generated runs of batches are compared with a plain version of the rules, name by name and count by count. They use blends, loose accents, ß, Greek's sigmas and Turkish's i's.
+- Bans and copies are tried with every letter that has a case or an accent, in each case and typed each way.
+- The search for near names, the bans and the growing are each compared with a plain version.
+- A script measures every pair of 5,000 names.
