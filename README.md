@@ -79,7 +79,7 @@ These are about calls that return, and rely on the claims of Stet's unicode and 
 
 | Proved | Where the proof stops |
 |-|-|
-| Of all the names that a generator gives out, in any batch, none is a copy of an example, a taken name or another of them, or is within the distance of one. That holds as the names are written, once they're trimmed and their accents are joined, and also with case ignored as Unicode does by default. | That the Turkish ı and İ count as i is only tested. |
+| Of all the names that a generator gives out, in any batch, none is a copy of an example, a taken name or another of them, or is within the distance of one. That holds as the names are written, once they're trimmed and their accents are joined, and also with case ignored as Unicode does by default. | For edits, case is ignored one letter at a time, so ß isn't ss there. That the Turkish ı and İ count as i is only tested. |
 | No name contains a banned fragment just as you gave it, or once both are folded. Texts that Unicode matches apart from case, or from how their accents were typed, are folded alike. | That a fragment in another case is still there when the name around it is folded is only tested. |
 | Each name has the beginning and the ending, with at least one letter between them, and a length that was asked for. | That joining accents wouldn't shorten a name is checked on every attempt, by the `:unjoined` filter. The limits of `:like_examples` are proved to be the lengths of examples. That they're the shortest and the longest is only tested. |
 | `invent` fails with `:no_room` exactly when the length leaves none. A failure gives out no names. | When it fails with `:out_of_reach` is only tested. |
