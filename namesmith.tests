@@ -77,6 +77,13 @@ test "a banned fragment inside the beginning gives an empty batch that blames th
   expect "{shortfall}" == "made 0 of 2 names in 200 attempts, of which 200 had a banned fragment"
 }
 
+test "a ban in small letters stops the capital too, whatever accent follows it" {
+  // Unicode can join this line to a small h, but not to a capital.
+  examples: List<Text> = ["H\u{331}olon", "H\u{331}adera", "Eilat", "Arad", "Ramla", "Lod"]
+  names = texts(batch_of(Request { count: 50 }, Rules { banned: [each("H", "h")] }, examples))
+  expect names.size == 50 and not names.any(name => name.contains("H"))
+}
+
 fn is_joined(name: Str) -> Bool { unicode.nfc(name) == name }
 
 test "an ending's accent doesn't shorten a name by joining an invented letter" {
