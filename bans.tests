@@ -1,3 +1,4 @@
+import unicode
 import ./helpers { changeable_letters, spellings }
 
 fn is_forbidden(name: Str, fragments: [Text]) -> Bool { Bans(fragments).forbids(name) }
@@ -33,6 +34,32 @@ test "a fragment is found however any letter in it is cased or typed" {
     fragment = "a{letter}z"
     for spelling in spellings(fragment) {
       expect is_forbidden("B{spelling}y", [fragment]) and is_forbidden("B{fragment}y", [spelling])
+    }
+  }
+}
+
+// Every run of a text's letters, where an accent that isn't joined is a letter of its own.
+fn runs_of(text: Str) -> List<Text> {
+  all = text.chars.map(letter => "{letter}")
+  var runs = List<Text>()
+  for from in 0..all.size {
+    for to in from + 1..=all.size { runs.push(all[from..to].join("")) }
+  }
+
+  runs
+}
+
+test "any run of a name's letters bans it in any spelling, whatever stands beside the run" {
+  var names = Set<Text>()
+  for letter in changeable_letters() {
+    for spelling in spellings(letter) + ["{letter}\u{301}"] {
+      names.add(unicode.nfc("{spelling}y"))
+    }
+  }
+
+  for name in names {
+    for run in runs_of(name) {
+      for fragment in spellings(run) { expect is_forbidden(name, [fragment]) }
     }
   }
 }
