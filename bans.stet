@@ -1,12 +1,36 @@
 // The fragments that a name mustn't contain.
+import unicode
 import ./letters { folded }
 
-// Folding can join an accent to a fragment's last letter, as with J and a caron, and so hide it.
-// That's why each is also looked for just as it was given.
+// Each fragment is also looked for just as it was given, so that much doesn't rest on folding.
 pub spec fn is_banned(name: Str, fragments: [Text]) -> Bool {
   any fragment in fragments {
-    shows(name, fragment) or shows(folded(name), folded(fragment))
+    shows(name, fragment)
+      or shows(folded(name), folded(fragment))
+      or any piece in folded_pieces(name) { shows(piece, folded(fragment)) }
   }
+}
+
+// Folding can join a loose accent to a letter, and so hide a fragment that starts or ends between
+// them: "H̱" is two letters, but folds to the one letter "ẖ". This cuts a name at such seams, and
+// folds each piece that it can be cut to. Nearly every name has no seam, and so no pieces.
+fn folded_pieces(name: Str) -> List<Text> {
+  joined = unicode.nfc(name)
+  var cuts: List<Int> = [0], pieces = List<Text>()
+  for (at, letter) in unicode.char_indices(joined) {
+    if unicode.category(letter) == :nonspacing_mark
+        and folded(joined[..at]) + folded(joined[at..]) != folded(joined) {
+      cuts.push(at)
+    }
+  }
+
+  if cuts.size == 1 { return pieces }
+  cuts.push(joined.size)
+  for i, from in cuts {
+    for to in cuts[i + 1..] { pieces.push(folded(joined[from..to])) }
+  }
+
+  pieces
 }
 
 // An empty fragment, as from a blank line in a file, bans nothing.
@@ -29,7 +53,9 @@ pub fn Bans.forbids(self, name: Str) -> Bool {
     if @is_for(fragments) { result == is_banned(name, fragments) }
   }
 
-  @as_given.has_one_in(name) or @as_folded.has_one_in(folded(name))
+  @as_given.has_one_in(name)
+    or @as_folded.has_one_in(folded(name))
+    or folded_pieces(name).any(piece => @as_folded.has_one_in(piece))
 }
 
 // A name has few parts and a list of rude words is long, so each part is looked up in a set.

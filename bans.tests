@@ -1,5 +1,5 @@
 import unicode
-import ./helpers { changeable_letters, spellings }
+import ./helpers { changeable_letters, runs_of, spellings }
 
 fn is_forbidden(name: Str, fragments: [Text]) -> Bool { Bans(fragments).forbids(name) }
 
@@ -26,7 +26,9 @@ test is_forbidden {
 
   // Unicode can only join these accents once the letters before them are folded.
   "AJ\u{30c}", ["AJ"]          => true
+  "AJ\u{30c}", ["aj"]          => true
   "kı\u{301}", ["kı"]          => true
+  "kı\u{301}", ["KI"]          => true
 }
 
 test "a fragment is found however any letter in it is cased or typed" {
@@ -38,15 +40,11 @@ test "a fragment is found however any letter in it is cased or typed" {
   }
 }
 
-// Every run of a text's letters, where an accent that isn't joined is a letter of its own.
-fn runs_of(text: Str) -> List<Text> {
-  all = text.chars.map(letter => "{letter}")
-  var runs = List<Text>()
-  for from in 0..all.size {
-    for to in from + 1..=all.size { runs.push(all[from..to].join("")) }
-  }
-
-  runs
+// The iota under a Greek letter is a whole letter in capitals, and takes any loose accent that
+// followed it. Unicode counts that as another text.
+fn moves_an_accent(text: Str, spelling: Str) -> Bool {
+  apart = unicode.nfd(text)
+  apart.contains("\u{345}") and unicode.fold_full(apart) != unicode.fold_full(unicode.nfd(spelling))
 }
 
 test "any run of a name's letters bans it in any spelling, whatever stands beside the run" {
@@ -59,7 +57,9 @@ test "any run of a name's letters bans it in any spelling, whatever stands besid
 
   for name in names {
     for run in runs_of(name) {
-      for fragment in spellings(run) { expect is_forbidden(name, [fragment]) }
+      for fragment in spellings(run) {
+        expect is_forbidden(name, [fragment]) or moves_an_accent(run, fragment)
+      }
     }
   }
 }

@@ -1,6 +1,6 @@
 // Compares whole batches with a plain version of the rules. The plain version knows its few letters
 // from the lists below, so it shares neither the package's folding nor Unicode's tables.
-import ./helpers { plain_distance }
+import ./helpers { plain_distance, runs_of }
 import ./model { Style }
 import ./request { Length }
 
@@ -36,8 +36,9 @@ fn plain_folded(text: Str) -> Text {
 }
 
 fn has_fragment(name: Str, fragment: Str) -> Bool {
-  fragment != ""
-    and (name.contains(fragment) or plain_folded(name).contains(plain_folded(fragment)))
+  if fragment == "" { return false }
+  name.contains(fragment)
+    or runs_of(plain_joined(name)).any(run => plain_folded(run).contains(plain_folded(fragment)))
 }
 
 fn copies_any(name: Str, others: [Text]) -> Bool {

@@ -53,6 +53,17 @@ pub fn spellings(text: Str) -> List<Text> {
   found.keys()
 }
 
+// Every run of a text's letters, where an accent that isn't joined is a letter of its own.
+pub fn runs_of(text: Str) -> List<Text> {
+  all = text.chars.map(letter => "{letter}")
+  var runs = List<Text>()
+  for from in 0..all.size {
+    for to in from + 1..=all.size { runs.push(all[from..to].join("")) }
+  }
+
+  runs
+}
+
 pub const towns: List<Text> = [
   "Ashford", "Bedford", "Bradford", "Stafford", "Ashton", "Boston", "Bolton", "Dover", "Andover",
   "Chester", "Dorchester", "Banbury", "Newbury", "Whitby", "Derby", "Ely", "St Ives", "Wareham",
