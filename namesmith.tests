@@ -170,6 +170,13 @@ test "a capital that the generator writes doesn't hide a copy or a ban" {
   expect texts(batch_of(request, Rules { distance: 0, banned: ["ıı"] }, examples)) == ["Aa"]
 }
 
+test "an example in capitals doesn't put a capital İ inside a word" {
+  examples: List<Text> = ["Ankara", "Bursa", "Konya", "Mersin", "Sivas", "DENİZLİ", "İstanbul"]
+  names = texts(batch_of(Request { count: 100 }, examples: examples))
+  expect names.size == 100 and not names.any(name => name.trim_prefix("İ").contains("İ"))
+  expect names.any(name => name.starts_with("İ"))
+}
+
 test "a blend's names follow its weights" {
   styles = [
     Style { names: towns, weight: 3.0 },
