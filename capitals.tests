@@ -1,3 +1,5 @@
+import ./helpers { changeable_letters }
+
 fn written(examples: [Str], before: Str, lowered: Str) -> Text {
   var capitals = Capitals()
   for example in examples { capitals.learn(example, 1.0) }
@@ -15,6 +17,15 @@ test written {
   ["Bath"], "Ash", "ford"                 => "ford"
   ["Bath"], "New ", "ford"                => "Ford"
   ["明华"], "", "华a"                     => "华a"
+}
+
+test "every letter that's learned is written in the case of its place, if it has that case" {
+  for text in changeable_letters() {
+    letter = letters.lowered(text)[0]
+    [first, second] = written(["Bath"], "", "{letter}{letter}").char_list() else panic("two")
+    expect first == unicode.upper_char(first) and second == unicode.lower_char(second)
+    expect letters.fold(first) == letters.fold(letter) == letters.fold(second)
+  }
 }
 
 test "in a blend, the heavier list decides" {
