@@ -29,7 +29,10 @@ pub fn Capitals.write(self, before: Str, lowered: [Char]) -> Text {
   for at, letter in lowered {
     invariant text.char_count() == at
 
-    text.push_char(if @is_capital(place) { unicode.upper_char(letter) } else { letter })
+    // A lowered letter can still be a capital, as İ is.
+    text.push_char(
+      if @is_capital(place) { unicode.upper_char(letter) } else { unicode.lower_char(letter) }
+    )
     place = place_after(letter)
   }
 
