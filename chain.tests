@@ -49,6 +49,11 @@ test "a letter that no example has is followed like others of its kind" {
   expect chain.letter_chance(chain.context_of("é"), 'n') > 0.9
 }
 
+test "Azerbaijani's ə and Turkish's İ are followed as vowels are" {
+  chain = chain_of(["banana"], 3)
+  expect chain.letter_chance(chain.context_of(each("ə", "İ")), 'n') > 0.9
+}
+
 test "a new word falls back on how words start" {
   chain = chain_of(["ab cd"], 1)
   expect chain.contexts[chain.context_of("ab ")].shorter == word_start
