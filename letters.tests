@@ -1,3 +1,5 @@
+import ./helpers { changeable_letters, spellings }
+
 test tidy {
   "  Bath\r"       => "Bath"
   "Jose\u{301}"    => "José"
@@ -12,3 +14,30 @@ expect "aß7明".chars.all(stands_alone) and not " -'İ\u{301}".chars.any(stands
 
 expect "aéyøωя".chars.all(letter => kind(letter) == :vowel)
 expect "bçß'λж明".chars.all(letter => kind(letter) == :consonant) and kind('-') == :word_break
+
+// The vowels and the consonants of whole alphabets. They leave out й, ў and ъ, which can be either.
+const alphabets = [
+  ("aeiouy", "bcdfghjklmnpqrstvwxz"),                // English
+  ("aàâæeéèêëiîïoôœuùûüyÿ", "ç"),                    // French
+  ("aáäåæeéiíoóöøuúyý", "ðþß"),                      // German and the Nordic languages
+  ("aăâeêioôơuưyặệợự", "đ"),                         // Vietnamese
+  ("aeəıioöuü", "çğş"),                              // Azerbaijani and Turkish
+  ("aɑeǝɛiɨɩoɔuʉʊ", "ɓɗɖƒɣƙŋʋ"),                     // Ewe, Hausa, Kabiye and their neighbors
+  ("αάεέηήιίϊΐοόυύϋΰωώ", "βγδζθκλμνξπρσςτφχψ"),      // Greek
+  ("аеёєиіїоуыэюя", "бвгґджзклмнпрстфхцчшщјљњћђџ"),  // Russian, Ukrainian and Serbian
+  ("аәеиіоөуұүыэӣӯ", "ғқңһҗҳҷ"),                     // Kazakh, Tatar and Tajik
+]
+
+test "an alphabet's vowels are known from its consonants" {
+  (its_vowels, its_consonants) = each(alphabets)
+  expect its_vowels.chars.all(letter => kind(letter) == :vowel)
+  expect its_consonants.chars.all(letter => kind(letter) == :consonant)
+}
+
+test "a letter is learned as the same kind however it's cased or typed" {
+  for letter in changeable_letters() {
+    for spelling in spellings(letter) {
+      expect kind(lowered(spelling)[0]) == kind(lowered(letter)[0])
+    }
+  }
+}
