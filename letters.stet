@@ -37,12 +37,12 @@ pub fn is_word_break(letter: Char) -> Bool {
 // aren't listed here is learned by its letters alone.
 pub type Kind = vowel | consonant | word_break
 
-const vowels = "aeiouyæøœıαεηιουωаеиоуыэюяіє"
+const vowels = "aeiouyæøœẚəǝɑɛɨɩɔʉʊαεηιουωаеиоуыэюяієәөүұ"
 
-// The kind of a lowered letter. An accent doesn't change it.
+// Neither a letter's case nor an accent changes its kind.
 pub fn kind(letter: Char) -> Kind {
   if is_word_break(letter) { return :word_break }
-  parts = unicode.nfd("{letter}")
+  parts = unicode.nfd("{fold(letter)}")
   if parts.chars.any(part => vowels.chars.has(part)) { :vowel } else { :consonant }
 }
 
