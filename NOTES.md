@@ -7,7 +7,14 @@ SPEC.md is a short brief, so these were decided without the owner.
 - **Does a ban reach across a space or a hyphen?** Taken as no. Banning "newt" allows "New Town".
 - **Is swapping two letters one edit?** Taken as no. An edit adds, drops or changes one letter.
 - **How far back does "an earlier result" go?** Taken as every batch of the same generator.
-- **May a required beginning and ending share letters?** Taken as no. At least one invented letter stands between them.
+- **May a required beginning and ending share letters?** Taken as no. At least one invented letter stands between them. A space counts, so "St" and "Ivy" can give "St Ivy".
+- **Must an ending continue a word, or start one if it has a capital?** Taken as no. From people's full names, the ending "son" gives the likes of "Helen son" one time in seven, and "Smith" gives "PettSmith" one time in five. An ending can also follow a letter that only ends words, as the ς of "Σέρρεςπολη" does. The alternative is to rule out such joins, which would change what a seed gives.
+- **Is "Gießer" one edit from "GIESSEN"?** Taken as no, though "Gießen" is a copy of it. Edits ignore case one letter at a time. The alternative is to count them both ways, and reject a name that's near in either.
+- **Should a list with a tiny weight decide what only it has seen?** Taken as yes. Blend English towns into Japanese ones at a weight of 1e-12, and the beginning "Ke" can still give "Kesterfield", and "Salisbury" scores 0.13 and not 0.0003. The alternative is to fall back on the heavier list there, which would change every blend's names.
+- **Is a list's weight its share of the attempts, or of the names that come back?** Taken as the attempts. A short list runs out of new names sooner, so three towns with three quarters of the weight began only a third of 2,000 names.
+- **Does an example that's listed twice count twice?** Taken as yes. So fifty towns that are each listed twenty times give mostly copies, and a batch of 5,000 comes back short.
+- **Is an invisible character, such as a file's byte order mark, a letter?** Taken as yes. One at the start of an example turns up in names, and one at the start of a banned fragment keeps it from matching. The alternative is to drop it as whitespace is.
+- **Should the distance or an example's length have a limit?** Taken as no. If both are huge, as with an example of a million letters and a distance as large, `invent` runs out of stack and panics.
 
 ## Rules that must always hold
 1. I never get one of my examples back, or a name within my edit distance of one.
@@ -20,7 +27,7 @@ SPEC.md is a short brief, so these were decided without the owner.
 
 ## Other rules
 - Whitespace around an example or a taken name is dropped, and a blank one is ignored.
-- An example with no letter or digit, such as "--", teaches nothing, but still isn't copied. The same goes for a style whose weight is 0.
+- An example with no letter, digit or symbol like ★, such as "--", teaches nothing, but still isn't copied. The same goes for a style whose weight is 0.
 - A banned fragment is used as it's given, spaces included. An empty one bans nothing.
 - An accent that Unicode can't join to its letter is a letter of its own, in lengths, bans and edits. So banning "q" bans "q́".
 - For bans and copies, "ß" is "ss". For edit distance it's one letter, and so is any other whose capital is written as two, such as "ΐ".
@@ -28,6 +35,6 @@ SPEC.md is a short brief, so these were decided without the owner.
 - If several filters would reject a name, the first of banned, example, near_example, repeat, near_earlier and unjoined gets the blame. That order also breaks a tie for the top filter. If nothing was rejected, there's no top filter.
 - A name that NFC would change, by joining or reordering its accents, is rejected as unjoined and isn't mended, since that could change its length, its beginning or its ending.
 - `:like_examples` runs from the shortest example's length to the longest's plus the beginning and the ending.
-- Invented letters are capitals where most of the examples have them: first in the name, inside a word, or after a given mark such as a space. So a list of "McKay" and "Smith" gives "Mcnab".
+- Invented letters are capitals where most of the examples have them: first in the name, inside a word, or after a given mark such as a space. So a list of "McKay" and "Smith" gives "Mcnab". A letter with no one-letter capital, such as ß, stays small.
 - A space, a hyphen or an apostrophe is only invented after a letter that it follows in some example.
-- The fallback knows the vowels of the Latin, Greek and Cyrillic alphabets. Other scripts are learned by their letters alone.
+- The fallback knows the vowels of the Latin, Greek and Cyrillic alphabets, and counts y, й and ў among them, but not ъ. Other scripts are learned by their letters alone.

@@ -26,7 +26,7 @@ demo/main.stet is a longer program, with a blend and a short batch.
 | Call | What it does |
 |-|-|
 | `Model.learn(names, order = 3)` | Learns from one list. A letter depends on up to `order` letters before it, and on fewer where the examples are thin. |
-| `Model.blend([Style { names, weight }, …], order = 3)` | Learns from several lists. A list's share goes by its weight, and not by its size. |
+| `Model.blend([Style { names, weight }, …], order = 3)` | Learns from several lists. A list's share of the attempts goes by its weight, and not by its size. A short list has more of its attempts rejected. |
 | `model.score(text)` | How typical any text is, above 0 and up to 1. It's the geometric mean of the chances of its letters and its end, so only compare scores from one model. |
 
 Learning fails with `:no_examples`, or with `:bad_weight` for a weight that's negative or isn't finite.
@@ -72,18 +72,18 @@ On one core, from the demo's fifty English towns:
 | 5,000 | 3 | 1.6 s |
 | 100,000 | 1 | 9 s |
 
-Learning a million examples takes 4 s. Each call of `invent` first makes a plan, whose time and memory grow with the size of the model times the length of the names. So ask for one large batch and not many small ones, and if strangers choose the length or the count, limit them first.
+Learning a million examples takes 4 s. Each call of `invent` first makes a plan, whose time and memory grow with the size of the model times the length of the names. So ask for one large batch and not many small ones, and if strangers choose the examples, the distance, the length or the count, limit them first.
 
 ## What's proved
-These are about calls that return, and rely on the claims of Stet's unicode and random packages. They leave out blank examples, blank taken names and empty fragments.
+These are about calls that return, and rely on the claims of Stet's unicode and random packages. They leave out blank examples, blank taken names and empty fragments. To *fold* a text is to put it in the one form that ignores case, and how its accents were typed.
 
 | Proved | Where the proof stops |
 |-|-|
 | Of all the names that a generator gives out, in any batch, none is a copy of an example, a taken name or another of them, or is within the distance of one. That holds as the names are written, once they're trimmed and their accents are joined, and also with case ignored as Unicode does by default. | For edits, case is ignored one letter at a time, so ß isn't ss there. That the Turkish ı and İ count as i is only tested. |
 | No name contains a banned fragment just as you gave it, or once both are folded. Texts that Unicode matches apart from case, or from how their accents were typed, are folded alike. | That a fragment in another case is still there when the name around it is folded is only tested. |
-| Each name has the beginning and the ending, with at least one letter between them, and a length that was asked for. | That joining accents wouldn't shorten a name is checked on every attempt, by the `:unjoined` filter. The limits of `:like_examples` are proved to be the lengths of examples. That they're the shortest and the longest is only tested. |
+| Each name has the beginning and the ending, with their accents joined, and a length that was asked for. At least one character stands between them, though it may be a space. | That joining accents wouldn't shorten a name is checked on every attempt, by the `:unjoined` filter. The limits of `:like_examples` are proved to be the lengths of examples. That they're the shortest and the longest is only tested. |
 | `invent` fails with `:no_room` exactly when the length leaves none. A failure gives out no names. | When it fails with `:out_of_reach` is only tested. |
-| An attempt is rejected exactly when it breaks a rule, and is counted under the first filter whose rule it breaks. | The rules compare folded names. That folding keeps different letters apart, as with n and ñ, is only tested. |
+| An attempt is rejected exactly when it breaks a rule, and is counted under the first filter whose rule it breaks. | The rules compare folded names, and look for bans in folded pieces of a name. That this keeps different letters apart, as with n and ñ, and finds no fragment that isn't there, is only tested. |
 | No batch makes more attempts than were allowed. A full one has exactly the count. A short one has fewer, used every attempt, and has each filter's true count. It blames the one with the highest, or the first of those that tie. | The wording of its message is only tested. So is that the attempts vary enough for batches to fill. |
 
 The compiler checks that learning and inventing use no clock, file or random numbers but the caller's.
@@ -92,6 +92,6 @@ The compiler checks that learning and inventing use no clock, file or random num
 Besides the right-hand column, that's all of the learning, blending, capitals and scores, that a seed keeps its names from one version to the next, and that nothing panics or runs forever. The indexes and sums that aren't proved safe are checked at run time.
 
 - Generated runs of batches are compared with a plain version of the rules, name by name and count by count. They use blends, loose accents, ß, Greek's sigmas and Turkish's i's.
-- Bans and copies are tried with every letter that has a case or an accent, in each case and typed each way.
+- Bans and copies are tried with every letter that has a case or an accent, in each case and typed each way. Bans are also tried beside a loose accent, and capitals with each of those letters.
 - The search for near names, the bans and the growing are each compared with a plain version.
 - A script measures every pair of 5,000 names.
