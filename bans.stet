@@ -2,7 +2,7 @@
 import unicode
 import ./letters { folded }
 
-// Each fragment is also looked for just as it was given, so that much doesn't rest on folding.
+// Each fragment is also looked for just as it was given, which a slip in folding can't defeat.
 pub spec fn is_banned(name: Str, fragments: [Text]) -> Bool {
   any fragment in fragments {
     shows(name, fragment)
