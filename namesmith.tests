@@ -84,6 +84,23 @@ test "a ban in small letters stops the capital too, whatever accent follows it" 
   expect names.size == 50 and not names.any(name => name.contains("H"))
 }
 
+const readme_towns: List<Text> = [
+  "Ashford", "Banbury", "Chester", "Dorking", "Farnham", "Taunton", "Whitby",
+]
+
+fn batch_without(banned: List<Text>) -> Batch {
+  batch_of(Request { count: 200 }, Rules { banned }, readme_towns)
+}
+
+test "a ban that was read with a byte order mark or a line's end still bans" {
+  expect texts(batch_without([])).any(name => name.contains("ton"))
+  expect batch_without([each("\u{feff}ton", "ton\r\n")]) == batch_without(["ton"])
+}
+
+test "a ban keeps its spaces, and bans nothing if it's only a byte order mark or a line's end" {
+  expect batch_without([each("\u{feff}", "\r", " ton")]) == batch_without([])
+}
+
 fn is_joined(name: Str) -> Bool { unicode.nfc(name) == name }
 
 test "an ending's accent doesn't shorten a name by joining an invented letter" {
