@@ -1,5 +1,5 @@
 import unicode
-import ./helpers { changeable_letters, runs_of, spellings }
+import ./helpers { changeable_letters, plain_stripped, runs_of, spellings }
 
 fn is_forbidden(name: Str, fragments: [Text]) -> Bool { Bans(fragments).forbids(name) }
 
@@ -72,4 +72,22 @@ test "it agrees with looking for each fragment" (name: List<Letter>, banned: Lis
   fragments = banned.map(fragment => spelled(fragment))
   expected = fragments.any(fragment => fragment != "" and spelled(name).contains(fragment))
   expect is_forbidden(spelled(name), fragments) == expected
+}
+
+// What a file adds to a line, and then what a fragment keeps, though some of it is as hard to see.
+const file_marks = "\u{feff}\r\n"
+const line_pieces = "\u{feff}\r\na \t\u{200d}"
+
+type LinePiece = Int where 0 <= it < 7
+type Line = List<LinePiece> where it.size <= 5
+
+fn line_of(line: [LinePiece]) -> Text {
+  line.map(piece => "{line_pieces.char_list()[piece]}").join("")
+}
+
+test "a line bans just what's between the marks that a file adds" (line: Line, other: Line) {
+  fragment = plain_stripped(line_of(line), file_marks)
+  for name in runs_of(line_of(line)) + [line_of(other)] {
+    expect is_forbidden(name, [line_of(line)]) == (fragment != "" and name.contains(fragment))
+  }
 }

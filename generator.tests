@@ -1,13 +1,14 @@
 // Compares whole batches with a plain version of the rules. The plain version knows its few letters
 // from the lists below, so it shares neither the package's folding nor Unicode's tables.
-import ./helpers { plain_distance, runs_of }
+import ./helpers { plain_distance, plain_stripped, runs_of }
 import ./model { Style }
 import ./request { Length }
 
 // These come to so few letters that names often collide. They have two cases, three and four, an
-// accent that's joined, typed apart and all alone, a letter that folds to two, and a space.
+// accent that's joined, typed apart and all alone, a letter that folds to two, a space and
+// a line's end.
 const pieces: List<Text> =
-  "e|s|E|é|\u{301}|ı|I|ß|S| |E\u{301}|i|İ|σ|Σ|ς".split('|').map(piece => copy piece)
+  "e|s|E|é|\u{301}|ı|I|ß|S| |E\u{301}|i|İ|σ|Σ|ς|\r".split('|').map(piece => copy piece)
 
 fn plain_joined(text: Str) -> Text {
   var joined = copy text
@@ -35,7 +36,8 @@ fn plain_folded(text: Str) -> Text {
   plain_joined(text.chars.map(letter => "{plain_small(letter)}").join("").replace("ß", "ss"))
 }
 
-fn has_fragment(name: Str, fragment: Str) -> Bool {
+fn has_fragment(name: Str, line: Str) -> Bool {
+  fragment = plain_stripped(line, "\u{feff}\r\n")
   if fragment == "" { return false }
   name.contains(fragment)
     or runs_of(plain_joined(name)).any(run => plain_folded(run).contains(plain_folded(fragment)))
@@ -59,7 +61,7 @@ fn plain_blame(name: Str, rules: Rules, examples: [Text], earlier: [Text]) -> Fi
   none
 }
 
-type Piece = Int where 0 <= it < 16
+type Piece = Int where 0 <= it < 17
 type Word = List<Piece> where it.size <= 3
 type Words = List<Word> where it.size <= 3
 type Affix = List<Piece> where it.size <= 2
@@ -92,7 +94,7 @@ test "batches from a blend agree with the plain rules, name by name and count by
   examples = styles.flat_map(style => style.names).filter(name => not name.is_blank())
   taught = styles.filter(style => style.weight > 0.0).flat_map(style => style.names)
   example_lengths = taught
-    .filter(name => name.chars.any(letter => letter is not ' ' | '\u{301}'))
+    .filter(name => name.chars.any(letter => letter is not ' ' | '\u{301}' | '\r'))
     .map(name => plain_letters(name).size)
     .sorted()
 

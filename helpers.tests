@@ -64,6 +64,14 @@ pub fn runs_of(text: Str) -> List<Text> {
   runs
 }
 
+// A text without any of these characters at its start or its end.
+pub fn plain_stripped(text: Str, dropped: Str) -> Text {
+  var kept = text.char_list()
+  while kept.first() is some(first) and dropped.chars.has(first) { _ = kept.remove(0) }
+  while kept.last() is some(last) and dropped.chars.has(last) { _ = kept.pop() }
+  kept.map(letter => "{letter}").join("")
+}
+
 pub const towns: List<Text> = [
   "Ashford", "Bedford", "Bradford", "Stafford", "Ashton", "Boston", "Bolton", "Dover", "Andover",
   "Chester", "Dorchester", "Banbury", "Newbury", "Whitby", "Derby", "Ely", "St Ives", "Wareham",
