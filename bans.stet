@@ -2,12 +2,23 @@
 import unicode
 import ./letters { folded }
 
-// Each fragment is also looked for just as it was given, which a slip in folding can't defeat.
+// A fragment without the byte order mark or the line's end that reading a file can leave on it. Its
+// spaces are kept, since banning " ton" isn't banning "ton".
+pub fn bare(fragment: Str) -> Str {
+  claim fragment.contains(result)
+  claim every mark in ["\u{feff}", "\r", "\n"] {
+    not result.starts_with(mark) and not result.ends_with(mark)
+  }
+
+  unicode.trim_where(fragment, letter => letter is '\u{feff}' | '\r' | '\n')
+}
+
+// Each fragment is also looked for unfolded, which a slip in folding can't defeat.
 pub spec fn is_banned(name: Str, fragments: [Text]) -> Bool {
   any fragment in fragments {
-    shows(name, fragment)
-      or shows(folded(name), folded(fragment))
-      or any piece in folded_pieces(name) { shows(piece, folded(fragment)) }
+    shows(name, bare(fragment))
+      or shows(folded(name), folded(bare(fragment)))
+      or any piece in folded_pieces(name) { shows(piece, folded(bare(fragment))) }
   }
 }
 
@@ -39,13 +50,17 @@ spec fn shows(text: [u8], fragment: [u8]) -> Bool { fragment.size > 0 and text.c
 pub type Bans { as_given: Parts, as_folded: Parts }
 
 pub spec fn Bans.is_for(self, fragments: [Text]) -> Bool {
-  @as_given.is_for(fragments) and @as_folded.is_for(fragments.map(fragment => folded(fragment)))
+  @as_given.is_for(fragments.map(fragment => copy bare(fragment)))
+    and @as_folded.is_for(fragments.map(fragment => folded(bare(fragment))))
 }
 
 pub fn Bans.new(fragments: [Text]) -> Bans {
   claim result.is_for(fragments)
 
-  Bans { as_given: Parts(fragments), as_folded: Parts(fragments.map(fragment => folded(fragment))) }
+  Bans {
+    as_given: Parts(fragments.map(fragment => copy bare(fragment))),
+    as_folded: Parts(fragments.map(fragment => folded(bare(fragment)))),
+  }
 }
 
 pub fn Bans.forbids(self, name: Str) -> Bool {

@@ -1,6 +1,6 @@
 // Decides which names may be given out, and remembers those that were.
 import unicode
-import ./bans { Bans, is_banned }
+import ./bans { Bans, bare, is_banned }
 import ./letters { folded }
 import ./roster { Roster, is_copy, is_near, without_blanks }
 
@@ -19,7 +19,8 @@ pub data Rules {
   // drops or changes one letter. With 0, only copies are rejected.
   distance: Size = 1,
 
-  // Fragments that no name may contain, in any case.
+  // Fragments that no name may contain, in any case. Byte order marks, carriage returns and line
+  // feeds at either end of one are dropped, but its spaces count.
   banned: List<Text> = [],
 
   // Names to treat as earlier results, such as those from the program's last run.
@@ -72,11 +73,13 @@ pub type Filters {
   }
   claim every name in @admitted {
     every fragment in @rules.banned {
-      folded(fragment).is_empty() or not folded(name).contains(folded(fragment))
+      folded(bare(fragment)).is_empty() or not folded(name).contains(folded(bare(fragment)))
     }
   }
   claim every name in @admitted {
-    every fragment in @rules.banned { fragment.is_empty() or not name.contains(fragment) }
+    every fragment in @rules.banned {
+      bare(fragment).is_empty() or not (name.contains(bare(fragment)) or name.contains(fragment))
+    }
   }
 
 pub fn Filters.new(examples: [Text], take rules: Rules) -> Filters {
