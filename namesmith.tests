@@ -101,6 +101,33 @@ test "a ban keeps its spaces, and bans nothing if it's only a byte order mark or
   expect batch_without([each("\u{feff}", "\r", " ton")]) == batch_without([])
 }
 
+const english: Str = embed "demo/english.txt"
+
+fn english_towns() -> List<Text> { english.lines().map(town => copy town) }
+
+fn english_batch(before_first: Str) -> Batch {
+  var examples = english_towns()
+  examples[0] = before_first + examples[0]
+  batch_of(Request { count: 5000 }, Rules { distance: 0 }, examples)
+}
+
+test "a byte order mark before the first example changes no name or score" {
+  unmarked = english_batch("")
+  expect unmarked is :full(_)
+  for mark in ["\u{feff}", " \u{feff} "] { expect english_batch(mark) == unmarked }
+}
+
+test "a byte order mark doesn't change a text's score" {
+  learned = Model.learn(english_towns())
+  expect learned.score("\u{feff}Ashford") == learned.score("Ashford")
+}
+
+test "a taken name isn't given again, though it came with a byte order mark" {
+  request = Request { count: 20, length: :exactly(3), beginning: "Z", ending: "d" }
+  batch = batch_of(request, Rules { distance: 0, taken: ["\u{feff}Zad"] }, ["Anna", "Bella"])
+  expect not texts(batch).has("Zad") and shortfall_of(batch).top_filter() == :repeat
+}
+
 fn is_joined(name: Str) -> Bool { unicode.nfc(name) == name }
 
 test "an ending's accent doesn't shorten a name by joining an invented letter" {
