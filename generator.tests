@@ -5,10 +5,10 @@ import ./model { Style }
 import ./request { Length }
 
 // These come to so few letters that names often collide. They have two cases, three and four, an
-// accent that's joined, typed apart and all alone, a letter that folds to two, a space and
-// a line's end.
+// accent that's joined, typed apart and all alone, a letter that folds to two, a space, a
+// line's end and a byte order mark.
 const pieces: List<Text> =
-  "e|s|E|é|\u{301}|ı|I|ß|S| |E\u{301}|i|İ|σ|Σ|ς|\r".split('|').map(piece => copy piece)
+  "e|s|E|é|\u{301}|ı|I|ß|S| |E\u{301}|i|İ|σ|Σ|ς|\r|\u{feff}".split('|').map(piece => copy piece)
 
 fn plain_joined(text: Str) -> Text {
   var joined = copy text
@@ -30,7 +30,11 @@ table plain_small(letter: Char) -> Char {
   else              => letter
 }
 
-fn plain_letters(name: Str) -> List<Char> { plain_joined(name.trim()).chars.map(plain_small) }
+fn plain_trimmed(name: Str) -> Text { plain_stripped(name, " \r\u{feff}") }
+
+fn plain_letters(name: Str) -> List<Char> {
+  plain_joined(plain_trimmed(name)).chars.map(plain_small)
+}
 
 fn plain_folded(text: Str) -> Text {
   plain_joined(text.chars.map(letter => "{plain_small(letter)}").join("").replace("ß", "ss"))
@@ -44,7 +48,7 @@ fn has_fragment(name: Str, line: Str) -> Bool {
 }
 
 fn copies_any(name: Str, others: [Text]) -> Bool {
-  others.any(other => plain_folded(other.trim()) == plain_folded(name.trim()))
+  others.any(other => plain_folded(plain_trimmed(other)) == plain_folded(plain_trimmed(name)))
 }
 
 fn is_near_any(name: Str, others: [Text], distance: Int) -> Bool {
@@ -61,7 +65,7 @@ fn plain_blame(name: Str, rules: Rules, examples: [Text], earlier: [Text]) -> Fi
   none
 }
 
-type Piece = Int where 0 <= it < 17
+type Piece = Int where 0 <= it < 18
 type Word = List<Piece> where it.size <= 3
 type Words = List<Word> where it.size <= 3
 type Affix = List<Piece> where it.size <= 2
@@ -91,17 +95,17 @@ test "batches from a blend agree with the plain rules, name by name and count by
   var styles =
     lists.map(((words, weight)) => Style { names: all_spelled(words), weight: F64(weight) })
   styles.push(Style { names: ["Sı", "ıé", "Eß"] })
-  examples = styles.flat_map(style => style.names).filter(name => not name.is_blank())
+  examples = styles.flat_map(style => style.names).filter(name => plain_trimmed(name) != "")
   taught = styles.filter(style => style.weight > 0.0).flat_map(style => style.names)
   example_lengths = taught
-    .filter(name => name.chars.any(letter => letter is not ' ' | '\u{301}' | '\r'))
+    .filter(name => name.chars.any(letter => letter is not ' ' | '\u{301}' | '\r' | '\u{feff}'))
     .map(name => plain_letters(name).size)
     .sorted()
 
   rules = Rules { distance, banned: all_spelled(banned), taken: all_spelled(taken) }
   learned = Model.blend(styles, 1 + more_order)
   var smith = Generator(learned, rules), rng = random.new(seed), same_rng = random.new(seed)
-  var earlier = rules.taken.filter(name => not name.is_blank())
+  var earlier = rules.taken.filter(name => plain_trimmed(name) != "")
   for ask in asks {
     (beginning, ending) = ask.frame.map(frame => (spelled(frame.0), spelled(frame.1))) else ("", "")
     fixed = plain_joined(beginning).char_count() + plain_joined(ending).char_count()

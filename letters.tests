@@ -4,6 +4,17 @@ test tidy {
   "  Bath\r"       => "Bath"
   "Jose\u{301}"    => "José"
   "\u{a0}St Ives " => "St Ives"
+  "A\u{feff}b"     => "A\u{feff}b"
+}
+
+test "of all the invisible characters, only a byte order mark is dropped with whitespace" {
+  for code in 0..0x2_0000 {
+    letter = Char.of(u32(code)) else continue
+    if not unicode.is_default_ignorable(letter) { continue }
+
+    name = "{letter}a{letter}"
+    expect tidy(" {name} ") == if code == 0xfeff { "a" } else { name }
+  }
 }
 
 expect lowered("McÉ 2") == ['m', 'c', 'é', ' ', '2']

@@ -289,6 +289,39 @@ test "every rule holds over a run of batches" (
   }
 }
 
+type Pad = Int where 0 <= it < 5
+type Padding = List<Pad> where it.size <= 3
+
+fn padded(name: Str, sides: (Padding, Padding)) -> Text {
+  pads = ["\u{feff}", " ", "\r", "\n", "\u{a0}"]
+  sides.0.map(pad => pads[pad]).join("") + name + sides.1.map(pad => pads[pad]).join("")
+}
+
+test "no mix of whitespace and byte order marks around a name changes anything" (
+  more: Words,
+  taken: Words,
+  sides: (Padding, Padding),
+  distance: Few,
+  seed: Int,
+) {
+  examples = more.map(word => spelled(word)) + ["abc", ""]
+  rules = Rules { distance, taken: taken.map(word => spelled(word)) + [""] }
+  padded_examples = examples.map(name => padded(name, sides))
+  padded_rules = Rules { distance, taken: rules.taken.map(name => padded(name, sides)) }
+  request = Request { count: 10, max_attempts: 20 }
+  expect batch_of(request, padded_rules, padded_examples, seed)
+    == batch_of(request, rules, examples, seed)
+
+  learned = Model.learn(examples)
+  expect examples.all(name => learned.score(padded(name, sides)) == learned.score(name))
+}
+
+test "a beginning and an ending keep their byte order marks, which hide no copy" {
+  request = Request { count: 9, length: :exactly(4), beginning: "\u{feff}", ending: "b\u{feff}" }
+  batch = batch_of(request, Rules { distance: 0 }, ["ab", "bba"])
+  expect texts(batch) == ["\u{feff}bb\u{feff}"]
+}
+
 type Extra = Int where 1 <= it <= 8
 type Lightness = Int where 0 <= it <= 330
 type AnyLists = List<(List<Text>, Lightness)> where it.size <= 3
