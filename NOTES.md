@@ -13,11 +13,10 @@ SPEC.md is a short brief, so these were decided without the owner.
 - **Should a list with a tiny weight decide what only it has seen?** Taken as yes. Blend English towns into Japanese ones at a weight of 1e-12, and the beginning "Ke" can still give "Kesterfield", and "Salisbury" scores 0.13 and not 0.0003. The alternative is to fall back on the heavier list there, which would change every blend's names.
 - **Is a list's weight its share of the attempts, or of the names that come back?** Taken as the attempts. A short list runs out of new names sooner, so three towns with three quarters of the weight began only a third of 2,000 names.
 - **Does an example that's listed twice count twice?** Taken as yes. So fifty towns that are each listed twenty times give mostly copies, and a batch of 5,000 comes back short.
-- **Is an invisible character, such as a file's byte order mark, a letter?** Taken as yes. One at the start of an example turns up in names. The alternative is to drop it as whitespace is.
 - **Should the distance or an example's length have a limit?** Taken as no. If both are huge, as with an example of a million letters and a distance as large, `invent` runs out of stack and panics.
 
 ## Rules that must always hold
-1. I never get one of my examples back, or a name within my edit distance of one.
+1. I never get one of my examples back, or a name within my edit distance of one, even if the example came with a byte order mark.
 2. I never get the same name twice, or two names within my edit distance of each other, even in different batches.
 3. No name contains a fragment that I banned, even one that runs into the beginning or the ending that I asked for, and even if it came with a byte order mark or a line's end.
 4. Every name has the length, the beginning and the ending that I asked for, with at least one invented letter between them. Joining its accents doesn't change that.
@@ -26,7 +25,8 @@ SPEC.md is a short brief, so these were decided without the owner.
 7. A name is only rejected if it breaks a rule, and is counted under a filter that it broke.
 
 ## Other rules
-- Whitespace around an example or a taken name is dropped, and a blank one is ignored.
+- Whitespace and byte order marks, in any order, are dropped from around an example, a taken name, a text that's scored and names that are compared. An example or a taken name with nothing left is ignored. A beginning or an ending keeps them.
+- Any other invisible character is a letter, since some scripts need them. So is a byte order mark inside a name.
 - An example with no letter, digit or symbol like ★, such as "--", teaches nothing, but still isn't copied. The same goes for a style whose weight is 0.
 - Byte order marks, carriage returns and line feeds at either end of a banned fragment are dropped. Its spaces count. If nothing is left, it bans nothing.
 - An accent that Unicode can't join to its letter is a letter of its own, in lengths, bans and edits. So banning "q" bans "q́".

@@ -2,6 +2,7 @@
 import random { Rng }
 import unicode
 import ./filters { Filter, Filters, Rules }
+import ./letters { trimmed }
 import ./model { Model }
 import ./request { Drafter, Request, RequestError }
 
@@ -72,9 +73,7 @@ pub type Generator { pub readonly model: Model, filters: Filters }
   claim every later in 0..@given().size {
     every earlier in 0..later { @given()[earlier] != @given()[later] }
   }
-  claim every name in @given() {
-    unicode.trim(name).is_empty() or not @model.examples.has(name)
-  }
+  claim every name in @given() { trimmed(name).is_empty() or not @model.examples.has(name) }
 
 pub fn Generator.new(take learned: Model, rules: Rules = Rules {}) -> Generator uses nothing {
   claim result.model.examples == old learned.examples and result.filters.rules == rules

@@ -1,8 +1,17 @@
 // How a name is split into letters. A letter here is any one Char, including a space or a digit.
 import unicode
 
-// Drops the whitespace around a name, and joins each accent to its letter where Unicode can.
-pub fn tidy(name: Str) -> Text { unicode.nfc(unicode.trim(name)) }
+// Drops the whitespace around a name, along with any byte order mark that a file left there. Other
+// invisible characters stay, since some scripts need them.
+pub fn trimmed(name: Str) -> Str {
+  claim name.contains(result)
+  claim not result.starts_with("\u{feff}") and not result.ends_with("\u{feff}")
+
+  unicode.trim_where(name, letter => letter.is_space() or letter == '\u{feff}')
+}
+
+// Trims a name, and joins each accent to its letter where Unicode can.
+pub fn tidy(name: Str) -> Text { unicode.nfc(trimmed(name)) }
 
 // A form that's the same however a text is cased, and however its accents were typed. Folding in
 // full makes "ß" into "ss". Turkish pairs I with ı and İ with i, where other languages pair I with

@@ -3,14 +3,13 @@
 import unicode
 import unicode/forms
 import ./bans { is_banned }
-import ./letters { folded, tidy }
+import ./letters { folded, tidy, trimmed }
 import ./nearness { edit_distance }
 import ./roster { identity, key }
 
 // This is Unicode's test of whether two texts match, apart from case and how accents were typed.
 pub proof fn case_hides_no_copy(a: Str, b: Str) {
-  require unicode.fold_full(unicode.nfd(unicode.trim(a)))
-    == unicode.fold_full(unicode.nfd(unicode.trim(b)))
+  require unicode.fold_full(unicode.nfd(trimmed(a))) == unicode.fold_full(unicode.nfd(trimmed(b)))
   claim identity(a) == identity(b)
 }
 
@@ -31,19 +30,19 @@ pub proof fn joining_accents_changes_no_folding(text: Str) {
 }
 
 pub proof fn loose_accents_cost_no_edit(a: Str, b: Str) {
-  require unicode.nfd(unicode.trim(a)) == unicode.nfd(unicode.trim(b))
+  require unicode.nfd(trimmed(a)) == unicode.nfd(trimmed(b))
   claim key(a) == key(b)
 
-  forms.form_matches_spec(:nfd, unicode.trim(a))
-  forms.form_matches_spec(:nfd, unicode.trim(b))
-  forms.same_form_iff_equivalent(:nfc, unicode.trim(a), unicode.trim(b))
-  forms.form_matches_spec(:nfc, unicode.trim(a))
-  forms.form_matches_spec(:nfc, unicode.trim(b))
+  forms.form_matches_spec(:nfd, trimmed(a))
+  forms.form_matches_spec(:nfd, trimmed(b))
+  forms.same_form_iff_equivalent(:nfc, trimmed(a), trimmed(b))
+  forms.form_matches_spec(:nfc, trimmed(a))
+  forms.form_matches_spec(:nfc, trimmed(b))
 }
 
 pub proof fn case_costs_no_edit(a: Str, b: Str) {
-  spec first = unicode.nfc(unicode.trim(a)).char_list()
-  spec second = unicode.nfc(unicode.trim(b)).char_list()
+  spec first = unicode.nfc(trimmed(a)).char_list()
+  spec second = unicode.nfc(trimmed(b)).char_list()
   claim edit_distance(key(a), key(b))
     <= edit_distance(first.map(unicode.fold_char), second.map(unicode.fold_char))
 
@@ -52,8 +51,8 @@ pub proof fn case_costs_no_edit(a: Str, b: Str) {
 
 // So names whose keys are far apart are also far apart as they're written.
 pub proof fn folding_adds_no_edit(a: Str, b: Str) {
-  spec first = unicode.nfc(unicode.trim(a)).char_list()
-  spec second = unicode.nfc(unicode.trim(b)).char_list()
+  spec first = unicode.nfc(trimmed(a)).char_list()
+  spec second = unicode.nfc(trimmed(b)).char_list()
   claim edit_distance(key(a), key(b)) <= edit_distance(first, second)
 
   merging_brings_nearer(first, second, key(a), key(b))

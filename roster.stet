@@ -1,15 +1,15 @@
 // Names that a new one mustn't copy or come near.
 import unicode
-import ./letters
+import ./letters { trimmed }
 import ./nearness { Words, edit_distance }
 
 // Two names are copies if this is the same for both.
-pub fn identity(name: Str) -> Text { letters.folded(unicode.trim(name)) }
+pub fn identity(name: Str) -> Text { letters.folded(trimmed(name)) }
 
 // The letters between which edits are counted. Each is folded to exactly one, so that ignoring case
 // can only bring two names nearer.
 pub fn key(name: Str) -> List<Char> {
-  claim result == unicode.nfc(unicode.trim(name)).char_list().map(letters.fold)
+  claim result == unicode.nfc(trimmed(name)).char_list().map(letters.fold)
 
   letters.tidy(name).chars.map(letters.fold)
 }
@@ -42,14 +42,14 @@ pub fn Roster.new(lines: [Text]) -> Roster {
 
   var roster = Roster { names: proof_only([]), identities: Set(), words: Words() }
   for line in lines {
-    if not unicode.trim(line).is_empty() { roster.add(line) }
+    if not trimmed(line).is_empty() { roster.add(line) }
   }
 
   roster
 }
 
 pub spec fn without_blanks(lines: [Text]) -> [Text] {
-  lines.filter(line => not unicode.trim(line).is_empty())
+  lines.filter(line => not trimmed(line).is_empty())
 }
 
 pub fn Roster.add(edit self, name: Str) {
