@@ -128,6 +128,29 @@ test "a taken name isn't given again, though it came with a byte order mark" {
   expect not texts(batch).has("Zad") and shortfall_of(batch).top_filter() == :repeat
 }
 
+const people: List<Text> = [
+  "Mary Smith", "Peter Jones", "Helen Hughes", "Sarah Wilson", "Karen Thompson", "Susan Wright",
+  "Anna Lloyd-Evans", "Mark Stone",
+]
+
+test "an ending is attached whatever its case, unless it brings its own space" {
+  ending = each("son", "Smith", " Smith")
+  names = texts(batch_of(Request { count: 1000, ending }, examples: people))
+  expect names.size == 1000
+  for name in names {
+    expect name.strip_suffix(ending) is some(rest)
+      and not rest.ends_with(" ")
+      and not rest.ends_with("-")
+  }
+}
+
+test "a space can't be the only invented letter before an ending, and uses up no attempts" {
+  request = Request { count: 30, length: :exactly(11), beginning: "Mary", ending: "Wilson" }
+  batch = batch_of(request, Rules { distance: 0 }, people)
+  expect not texts(batch).has("Mary Wilson") and shortfall_of(batch).attempts == 3000
+  expect shortfall_of(batch).rejections == Map.of_pairs([(Filter.repeat, 3000 - texts(batch).size)])
+}
+
 fn is_joined(name: Str) -> Bool { unicode.nfc(name) == name }
 
 test "an ending's accent doesn't shorten a name by joining an invented letter" {
