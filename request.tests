@@ -79,3 +79,87 @@ test "any text will do" (examples: List<Text>, beginning: Text, ending: Text, ex
     expect name.starts_with(first) and name.ends_with(last) and name.char_count() == length
   }
 }
+
+test "no word break of any script is invented just before an ending" {
+  for code in 0..0x2_0000 {
+    mark = Char.of(u32(code)) else continue
+    if not mark.is_space() and unicode.category(mark) != :dash_punctuation { continue }
+
+    examples: List<Text> = ["Ann{mark}Bo", "Al{mark}Bo"]
+    names = drafts(Request { count: 20, ending: "Bo" }, examples)
+    expect not names.any(name => name.ends_with(unicode.nfc("{mark}Bo")))
+  }
+}
+
+// A plain version of which names can be drafted, from these few letters.
+const free_letters = "ab7"
+const word_breaks = " -"
+const few_letters = free_letters + word_breaks + "'"
+
+// `before` is none at the start of a name, and `after` is none at its end.
+fn has_pair(examples: [Text], before: Char?, after: Char?) -> Bool {
+  for example in examples {
+    all = example.char_list()
+    for at in 0..=all.size {
+      if all.get(at - 1) == before and all.get(at) == after { return true }
+    }
+  }
+
+  false
+}
+
+fn can_follow(examples: [Text], before: Char?, letter: Char) -> Bool {
+  is_known = examples.any(example => example.chars.has(letter))
+  has_pair(examples, before, letter) or (is_known and free_letters.chars.has(letter))
+}
+
+fn can_finish(examples: [Text], last: Char, ending: Str) -> Bool {
+  first = ending.chars.first() else return has_pair(examples, last, none)
+  if word_breaks.chars.has(last) { return false }
+  can_follow(examples, last, first) or has_pair(examples, last, none)
+}
+
+fn possible_names(examples: [Text], beginning: Str, ending: Str, extra: Int) -> List<Text> {
+  var starts: List<Text> = [beginning]
+  for left in reverse 0..extra {
+    var longer = List<Text>()
+    for start in starts {
+      for letter in few_letters.chars {
+        if not can_follow(examples, start.chars.last(), letter) { continue }
+        if left > 0 or can_finish(examples, letter, ending) { longer.push("{start}{letter}") }
+      }
+    }
+
+    starts = longer
+  }
+
+  starts.map(start => start + ending)
+}
+
+type Pick = Int where 0 <= it < 6
+type Word = List<Pick> where it.size <= 4
+type Words = List<Word> where 1 <= it.size <= 3
+type Affix = List<Pick> where it.size <= 2
+
+fn spelled(word: [Pick]) -> Text { word.map(pick => "{few_letters.char_list()[pick]}").join("") }
+
+test "every draft is joined soundly, and a length is out of reach only if none could be" (
+  words: Words,
+  frame: (Affix, Affix),
+) {
+  examples: List<Text> = words.map(word => copy spelled(word).trim())
+  taught = examples.filter(example => example.chars.any(letter => free_letters.chars.has(letter)))
+  if taught.is_empty() { return }
+
+  (beginning, ending) = (spelled(frame.0), spelled(frame.1))
+  for extra in 1..=3 {
+    length = beginning.char_count() + extra + ending.char_count()
+    request = Request { count: 30, length: :exactly(length), beginning, ending }
+    possible = possible_names(taught, beginning, ending, extra)
+    if possible.is_empty() {
+      expect drafts(request, examples) fails :out_of_reach
+    } else {
+      expect drafts(request, examples).all(name => possible.has(name))
+    }
+  }
+}
