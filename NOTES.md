@@ -7,8 +7,7 @@ SPEC.md is a short brief, so these were decided without the owner.
 - **Does a ban reach across a space or a hyphen?** Taken as no. Banning "newt" allows "New Town".
 - **Is swapping two letters one edit?** Taken as no. An edit adds, drops or changes one letter.
 - **How far back does "an earlier result" go?** Taken as every batch of the same generator.
-- **May a required beginning and ending share letters?** Taken as no. At least one invented letter stands between them. A space counts, so "St" and "Ivy" can give "St Ivy".
-- **Must an ending continue a word, or start one if it has a capital?** Taken as no. From people's full names, the ending "son" gives the likes of "Helen son" one time in seven, and "Smith" gives "PettSmith" one time in five. An ending can also follow a letter that only ends words, as the ς of "Σέρρεςπολη" does. The alternative is to rule out such joins, which would change what a seed gives.
+- **May a required beginning and ending share letters?** Taken as no. At least one invented letter stands between them.
 - **Is "Gießer" one edit from "GIESSEN"?** Taken as no, though "Gießen" is a copy of it. Edits ignore case one letter at a time. The alternative is to count them both ways, and reject a name that's near in either.
 - **Should a list with a tiny weight decide what only it has seen?** Taken as yes. Blend English towns into Japanese ones at a weight of 1e-12, and the beginning "Ke" can still give "Kesterfield", and "Salisbury" scores 0.13 and not 0.0003. The alternative is to fall back on the heavier list there, which would change every blend's names.
 - **Is a list's weight its share of the attempts, or of the names that come back?** Taken as the attempts. A short list runs out of new names sooner, so three towns with three quarters of the weight began only a third of 2,000 names.
@@ -23,6 +22,7 @@ SPEC.md is a short brief, so these were decided without the owner.
 5. A batch has as many names as I asked for, or else says that it's short, and which filter rejected the most. It never tries more often than I allowed.
 6. The same examples, requests and random numbers give me the same names.
 7. A name is only rejected if it breaks a rule, and is counted under a filter that it broke.
+8. An ending that I ask for is never split from the invented letters by a space or a hyphen that I didn't write.
 
 ## Other rules
 - Whitespace and byte order marks, in any order, are dropped from around an example, a taken name, a text that's scored and names that are compared. An example or a taken name with nothing left is ignored. A beginning or an ending keeps them.
@@ -37,4 +37,5 @@ SPEC.md is a short brief, so these were decided without the owner.
 - `:like_examples` runs from the shortest example's length to the longest's plus the beginning and the ending.
 - Invented letters are capitals where most of the examples have them: first in the name, inside a word, or after a given mark such as a space. So a list of "McKay" and "Smith" gives "Mcnab". A letter with no one-letter capital, such as ß, stays small.
 - A space, a hyphen or an apostrophe is only invented after a letter that it follows in some example.
+- The word breaks that can't be invented just before an ending are all of Unicode's dashes and whitespace, tabs included. An apostrophe isn't one.
 - The fallback knows the vowels of the Latin, Greek and Cyrillic alphabets, and counts y, й and ў among them, but not ъ. Other scripts are learned by their letters alone.

@@ -49,6 +49,8 @@ All three ignore case, but not accents. `generator.invent(request, edit rng)` ma
 | `beginning`, `ending` | `""` | They keep the case that you give them. At least one letter is invented between them. |
 | `max_attempts` | 100 × `count` | For the whole batch. |
 
+The last invented letter before an ending is never a space, a hyphen or any other word break, whatever the ending's case. So the ending "Smith" is always attached, as in "HesanSmith", and " Smith" is always a word of its own, as in "Petery Smith".
+
 A batch is `:full(names)`, or `:short(shortfall)` if the attempts ran out. Each name has its `text`, which is in NFC, and its `score`. A shortfall has the `names` that were made, and `top_filter()` says which filter rejected the most. It prints as, for example, "made 30 of 500 names in 2000 attempts, of which 1568 were too near an earlier name".
 
 | Filter | What to try |

@@ -35,14 +35,15 @@ const least_chance = 1e-6
 // What a context knows that its shorter one doesn't.
 type Clue = kind(Kind) | letter(Char) | name_start
 
-// `next` is the context that the letter leads to.
+// `next` is the context that the letter leads to, which always has it as its `last_letter`.
 pub data Follower { weight: F64, next: ContextId }
 
 pub type Context {
   // The context to fall back on, which always has a smaller id. Only `anywhere` has none.
   pub readonly shorter: ContextId?,
   depth: Size,
-  is_long: Bool = false,  // Whether it knows two letters or more.
+  pub readonly last_letter: Char? = none,  // It's none if the context doesn't know one.
+  is_long: Bool = false,                   // Whether it knows two letters or more.
   pub readonly followers: Map<Char, Follower> = Map(),
   end_weight: F64 = 0.0,
   total_weight: F64 = 0.0,
@@ -131,7 +132,8 @@ fn Chain.contexts_after(edit self, so_far: [Char]) -> List<ContextId> {
     id = @longer.get_or_insert((shorter, clue), @contexts.size)
     if id == @contexts.size {
       is_long = depth + 1 >= two_letter_depth and so_far.size >= 2
-      @contexts.push(Context { shorter, depth: depth + 1, is_long })
+      last_letter = if depth + 1 >= one_letter_depth { so_far.last() } else { none }
+      @contexts.push(Context { shorter, depth: depth + 1, last_letter, is_long })
     }
 
     ids.push(id)
@@ -157,6 +159,9 @@ fn clues(so_far: [Char], order: Order) -> List<Clue> {
 
   found
 }
+
+// How many different letters it has learned.
+pub fn Chain.alphabet_size(self) -> Size { @contexts[anywhere].followers.size }
 
 // The longest known context after one more letter.
 pub fn Chain.after(self, from: ContextId, letter: Char) -> ContextId {

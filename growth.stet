@@ -6,6 +6,7 @@
 // that one, so every attempt fits, and the names are as likely as if they had been grown blindly.
 import random { Rng }
 import ./chain { Chain, ContextId }
+import ./letters
 
 // An ending can also be tacked on wherever a name could have ended, as in "Kingston" + "ville".
 // This is how much that counts beside flowing into it. Without it, an ending whose first letter is
@@ -58,6 +59,9 @@ pub fn plan(habits: Chain, beginning: [Char], ending: [Char], fewest: Int, most:
     invariant log_weights.size == max(size - fewest, 0)
     invariant log_weights.size > 0 or not best.is_finite()
 
+    // A longer middle would repeat a letter, and could be cut there to a size that has been tried.
+    if not best.is_finite() and log_weights.size >= habits.alphabet_size() { break }
+
     previous = rows[size - 1]
     log_scale += previous.peak.ln()
     if previous.peak == 0.0 or log_scale < best - negligible_log { break }
@@ -81,9 +85,12 @@ pub fn plan(habits: Chain, beginning: [Char], ending: [Char], fewest: Int, most:
   }
 }
 
-// How well the ending follows a context. Only the ratios between contexts matter.
+// How well the ending follows a context. Only the ratios between contexts matter. It never follows
+// an invented word break, so the caller decides whether it's a word of its own.
 fn fit(habits: Chain, id: ContextId, ending: [Char]) -> F64 {
   first = ending.first() else return habits.end_chance(id)
+  if habits.contexts[id].last_letter is some(last) and letters.splits_words(last) { return 0.0 }
+
   rest = ending.first_items(join_size)[1..]
   here = habits.log_chance(habits.after(id, first), rest)
   elsewhere = habits.log_chance(habits.after(chain.anywhere, first), rest)

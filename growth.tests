@@ -45,6 +45,17 @@ test "there's no plan if no name can end in time" {
   expect plan(chain_of(["ab!"]), [], [], 1, 2) is not none
 }
 
+test "a range with no real end is given up if no middle can reach the ending" {
+  // Any number of apostrophes could lead to this ending, but only at the start of a name.
+  habits = chain_of(["''a-"])
+  expect plan(habits, [], ['\''], 1, Int.max_value()) is not none
+  expect plan(habits, ['a'], ['\''], 1, Int.max_value()) is none
+}
+
+test "a range is planned as far as the shortest middle, even if that needs every letter" {
+  expect middles(chain_of(["a(.)!"]), "x", "", 1, 5, 1) == ["a(.)!"]
+}
+
 test "a middle carries on from the beginning" {
   grown = middles(chain_of(towns), "bo", "", 1, 9)
   expect grown.count(middle => middle.starts_with("s")) > 120

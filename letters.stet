@@ -42,6 +42,9 @@ pub fn is_word_break(letter: Char) -> Bool {
   unicode.category(letter) is :space_separator | :dash_punctuation
 }
 
+// A tab or a line's end inside a name isn't learned as a word break, but a reader sees one there.
+pub fn splits_words(letter: Char) -> Bool { is_word_break(letter) or letter.is_space() }
+
 // Anything that isn't a word break or a vowel counts as a consonant, so an alphabet whose vowels
 // aren't listed here is learned by its letters alone.
 pub type Kind = vowel | consonant | word_break

@@ -40,7 +40,13 @@ test "a seed gives the names that it always has" {
   first = texts(smith.invent(Request { count: 4 }, edit rng))
   second = texts(smith.invent(framed, edit rng))
   expect first == ["Orchitby", "Whtonbury", "Brans", "Elter"]
-  expect second == ["Wéashforby", "Wéanburyby", "Wéanbesby"]
+  expect second == ["Wéashforby", "Wéanburyby", "Wéanderby"]
+}
+
+test "a seed keeps its names before an ending, if the examples have no word break" {
+  framed = Request { count: 3, length: :between(8, 11), beginning: "Wé", ending: "by" }
+  expect texts(batch_of(framed, examples: readme_towns))
+    == ["Wérnhitby", "Wérntonbyby", "Wérdorkinby"]
 }
 
 test "the same random numbers don't repeat a name in a later batch" {

@@ -15,7 +15,8 @@ pub data Request {
   count: Size,
   length: Length = :like_examples,
 
-  // These keep the case that they're given in. At least one letter is invented between them.
+  // These keep the case that they're given in. At least one letter is invented between them. The
+  // last of those is never a word break, so "Smith" is attached, and " Smith" is a word of its own.
   beginning: Text = "",
   ending: Text = "",
 
