@@ -157,6 +157,35 @@ test "a space can't be the only invented letter before an ending, and uses up no
   expect shortfall_of(batch).rejections == Map.of_pairs([(Filter.repeat, 3000 - texts(batch).size)])
 }
 
+const greek_towns: List<Text> = [
+  "Αθήνα", "Βόλος", "Πάτρα", "Λάρισα", "Χανιά", "Καβάλα", "Τρίπολη", "Κοζάνη",
+]
+
+const hebrew_towns: List<Text> = [
+  "ירושלים", "חולון", "אשקלון", "חיפה", "נתניה", "אשדוד", "רחובות", "עפולה",
+]
+
+fn is_final(letter: Char) -> Bool {
+  letter is 'ς' | '\u{5da}' | '\u{5dd}' | '\u{5df}' | '\u{5e3}' | '\u{5e5}'
+}
+
+// These names have nothing but letters, so a final one has to be the last.
+fn has_final_inside(name: Str) -> Bool {
+  all = name.char_list()
+  all[..all.size - 1].any(is_final)
+}
+
+test "a final letter can end a name, but doesn't turn up inside one" {
+  names = texts(batch_of(Request { count: 150 }, examples: each(greek_towns, hebrew_towns)))
+  expect names.size == 150 and not names.any(name => has_final_inside(name))
+  expect names.any(name => name.chars.last() is some(last) and is_final(last))
+}
+
+test "an ending doesn't follow a final letter" {
+  names = texts(batch_of(Request { count: 100, ending: "χώρι" }, examples: greek_towns))
+  expect names.size == 100 and not names.any(name => has_final_inside(name))
+}
+
 fn is_joined(name: Str) -> Bool { unicode.nfc(name) == name }
 
 test "an ending's accent doesn't shorten a name by joining an invented letter" {
