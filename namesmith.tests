@@ -181,6 +181,21 @@ test "a final letter can end a name, but doesn't turn up inside one" {
   expect names.any(name => name.chars.last() is some(last) and is_final(last))
 }
 
+test "a seed keeps its names if ς is written as a capital, or an example has it inside a word" {
+  in_capitals: List<Text> = ["ΒΟΛΟΣ", "ΠΑΤΡΑ", "ΛΑΡΙΣΑ", "Άργος"]
+  expect texts(batch_of(Request { count: 4 }, examples: in_capitals))
+    == ["ΆΡΙΣΑ", "ΛΑΡΓΟΣ", "ΠΑΤΙΣΑ", "ΠΑΤΡΟΣ"]
+
+  // The only Σ that these have is the capital of ς.
+  framed = Request { count: 20, ending: "ΧΩΡΙ" }
+  names = texts(batch_of(framed, examples: ["ΠΑΤΡΑ", "ΚΑΒΑΛΑ", "Άργος"]))
+  expect names.any(name => name.ends_with("ΣΧΩΡΙ"))
+
+  with_one_inside: List<Text> = ["Βόλος", "Πάτρα", "Λάρισα", "Άργοςπολη"]
+  expect texts(batch_of(Request { count: 4 }, examples: with_one_inside))
+    == ["Άργολη", "Άργος", "Βόλοςπολη", "Λάρισολη"]
+}
+
 test "an ending doesn't follow a final letter" {
   names = texts(batch_of(Request { count: 100, ending: "χώρι" }, examples: greek_towns))
   expect names.size == 100 and not names.any(name => has_final_inside(name))

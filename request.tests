@@ -91,8 +91,36 @@ test "no word break of any script is invented just before an ending" {
   }
 }
 
+test "no letter of any alphabet follows a final letter, though a space or a hyphen can" {
+  last = each("ς", "\u{5da}", "\u{5dd}", "\u{5df}", "\u{5e3}", "\u{5e5}")
+  other = each("α", "\u{5d0}", "z", "ж", "明")
+  examples: List<Text> = ["{other}{last}", "{other}{last} {other}", "{other}{last}-{other}"]
+  ending = each("", "Z", "\u{5d1}")
+  names = drafts(Request { count: 60, length: :between(3, 9), ending }, examples)
+  followers =
+    names.flat_map(name => name.split_text(last)[1..].filter_map(rest => rest.chars.first()))
+  expect Set.of(followers) == Set.of([' ', '-'])
+}
+
+test "a final letter is only let off by a learned example that has it before a letter" {
+  weight = each(0.0, 1.0)
+  learned =
+    Model.blend([model.Style { names: ["aς", "aם"] }, model.Style { names: ["ςa"], weight }])
+  request = Request { count: 1, length: :exactly(2), ending: "z" }
+  if weight == 0.0 {
+    expect Drafter(learned, request) fails :out_of_reach
+    return
+  }
+
+  drafter = Drafter(learned, request)
+  var rng = random.new(1), names = Set<Text>()
+  for _ in 0..50 { names.add(drafter.draft(learned, edit rng)) }
+  expect names == Set.of(["az", "ςz"])
+}
+
 // A plain version of which names can be drafted, from these few letters.
-const free_letters = "ab7"
+const alphabet = "abςם"
+const free_letters = alphabet + "7"
 const word_breaks = " -"
 const few_letters = free_letters + word_breaks + "'"
 
@@ -113,9 +141,15 @@ fn can_follow(examples: [Text], before: Char?, letter: Char) -> Bool {
   has_pair(examples, before, letter) or (is_known and free_letters.chars.has(letter))
 }
 
+fn strands_a_final(examples: [Text], invented: Char, next: Char) -> Bool {
+  "ςם".chars.has(invented)
+    and alphabet.chars.has(next)
+    and not alphabet.chars.any(letter => has_pair(examples, invented, letter))
+}
+
 fn can_finish(examples: [Text], last: Char, ending: Str) -> Bool {
   first = ending.chars.first() else return has_pair(examples, last, none)
-  if word_breaks.chars.has(last) { return false }
+  if word_breaks.chars.has(last) or strands_a_final(examples, last, first) { return false }
   can_follow(examples, last, first) or has_pair(examples, last, none)
 }
 
@@ -125,7 +159,12 @@ fn possible_names(examples: [Text], beginning: Str, ending: Str, extra: Int) -> 
     var longer = List<Text>()
     for start in starts {
       for letter in few_letters.chars {
-        if not can_follow(examples, start.chars.last(), letter) { continue }
+        before = start.chars.last()
+        if not can_follow(examples, before, letter) { continue }
+        if start != beginning and before is some(last) and strands_a_final(examples, last, letter) {
+          continue
+        }
+
         if left > 0 or can_finish(examples, letter, ending) { longer.push("{start}{letter}") }
       }
     }
@@ -136,7 +175,7 @@ fn possible_names(examples: [Text], beginning: Str, ending: Str, extra: Int) -> 
   starts.map(start => start + ending)
 }
 
-type Pick = Int where 0 <= it < 6
+type Pick = Int where 0 <= it < 8
 type Word = List<Pick> where it.size <= 4
 type Words = List<Word> where 1 <= it.size <= 3
 type Affix = List<Pick> where it.size <= 2
