@@ -39,6 +39,12 @@ pub fn Capitals.write(self, before: Str, lowered: [Char]) -> Text {
   text
 }
 
+// Whether there's any place where it writes this lowered letter just as it is.
+pub fn Capitals.can_keep(self, letter: Char) -> Bool {
+  unicode.upper_char(letter) == letter
+    or (@votes.keys() + [Place.first, :in_word]).any(place => not @is_capital(place))
+}
+
 // A place that no example has is treated as the first if it starts a word.
 fn Capitals.is_capital(self, place: Place) -> Bool {
   like: Place = if place is :after(mark) and letters.is_word_break(mark) {

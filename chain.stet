@@ -11,6 +11,7 @@
 //
 // Depths 1 and 3 keep a name pronounceable when it strays from the examples. Without them, "gl" and
 // "lm" would add up to "Glmsford".
+import unicode
 import ./letters { Kind }
 
 // The most letters of context that the next one depends on.
@@ -162,6 +163,12 @@ fn clues(so_far: [Char], order: Order) -> List<Clue> {
 
 // How many different letters it has learned.
 pub fn Chain.alphabet_size(self) -> Size { @contexts[anywhere].followers.size }
+
+// Whether it has learned this letter, and never just before a letter of any alphabet.
+pub fn Chain.only_ends_words(self, letter: Char) -> Bool {
+  follower = @contexts[anywhere].followers.get(letter) else return false
+  not @contexts[follower.next].followers.any((next, _) => unicode.is_letter(next))
+}
 
 // The longest known context after one more letter.
 pub fn Chain.after(self, from: ContextId, letter: Char) -> ContextId {

@@ -15,8 +15,10 @@ fn middles(
   fewest: Int,
   most: Int,
   count: Size = 200,
+  finals: [Char] = [],
 ) -> List<Text> {
-  planned = plan(habits, beginning.char_list(), ending.char_list(), fewest, most) else return []
+  planned =
+    plan(habits, beginning.char_list(), ending.char_list(), fewest, most, finals) else return []
   var rng = random.new(1), grown = List<Text>()
   for _ in 0..count {
     grown.push(planned.grow(habits, edit rng).map(letter => "{letter}").join(""))
@@ -50,6 +52,20 @@ test "a range with no real end is given up if no middle can reach the ending" {
   habits = chain_of(["''a-"])
   expect plan(habits, [], ['\''], 1, Int.max_value()) is not none
   expect plan(habits, ['a'], ['\''], 1, Int.max_value()) is none
+}
+
+test "a range with no real end is given up if a final letter stops every middle short" {
+  // After an x, the only letter on offer is ς. The dashes could go on forever, but can't be
+  // reached.
+  habits = chain_of(["--ς"])
+  expect plan(habits, ['x'], [], 1, Int.max_value(), ['ς']) is not none
+  expect plan(habits, ['x'], [], 2, Int.max_value(), ['ς']) is none
+}
+
+test "a digit can follow a final letter, and so can a letter if the caller wrote the final one" {
+  habits = chain_of(["ς", "a", "7"])
+  grown = Set.of(middles(habits, "ς", "", 2, 2, 500, ['ς']))
+  expect grown == Set.of(["aa", "aς", "a7", "7a", "7ς", "77", "ς7"])
 }
 
 test "a range is planned as far as the shortest middle, even if that needs every letter" {
@@ -98,17 +114,22 @@ fn grow_blindly(habits: Chain, edit rng: Rng) -> Text {
 }
 
 test "planned names are as likely as blindly grown ones that happen to fit" {
-  habits = chain_of(["ab", "abba", "baa", "b"], 2)
+  (examples, finals) = each((["ab", "abba", "baa", "b"], ""), (["aς", "ab7ς", "bς a", "ς"], "ς"))
+  habits = chain_of(examples, 2)
   count = 10_000
   var rng = random.new(2), difference = Map<Text, Int>(), kept = 0
   while kept < count {
     name = grow_blindly(habits, edit rng)
-    if not 2 <= name.size <= 4 { continue }
+    if not 2 <= name.char_count() <= 4 { continue }
+    if ["ςa", "ςb", "ςς"].any(join => name.contains(join)) { continue }
+
     difference.increment(name)
     kept += 1
   }
 
-  for name in middles(habits, "", "", 2, 4, count) { difference.get_or_insert(name, 0) -= 1 }
+  for name in middles(habits, "", "", 2, 4, count, finals.char_list()) {
+    difference.get_or_insert(name, 0) -= 1
+  }
 
   // Chance alone gives the commonest name a difference of about 60.
   expect difference.all((_, gap) => gap.abs() < 200)

@@ -45,6 +45,10 @@ pub fn is_word_break(letter: Char) -> Bool {
 // A tab or a line's end inside a name isn't learned as a word break, but a reader sees one there.
 pub fn splits_words(letter: Char) -> Bool { is_word_break(letter) or letter.is_space() }
 
+// The forms that letters take at the end of a word: Greek's sigma, and Hebrew's kaf, mem, nun, pe
+// and tsadi.
+pub const finals = ['ς', '\u{5da}', '\u{5dd}', '\u{5df}', '\u{5e3}', '\u{5e5}']
+
 // Anything that isn't a word break or a vowel counts as a consonant, so an alphabet whose vowels
 // aren't listed here is learned by its letters alone.
 pub type Kind = vowel | consonant | word_break

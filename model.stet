@@ -96,6 +96,11 @@ fn has_letter(name: Str) -> Bool {
   letters.lowered(name).any(letters.stands_alone)
 }
 
+// The final letters that it could write, and that no letter of any alphabet may follow.
+internal fn Model.finals(self) -> List<Char> {
+  letters.finals.filter(letter => @chain.only_ends_words(letter) and @capitals.can_keep(letter))
+}
+
 // How typical a name is, above 0 and up to 1: the geometric mean of the chances that the model
 // gives to each of its letters and to its end. Only compare scores from the same model.
 pub fn Model.score(self, name: Str) -> F64 { @chain.score(letters.lowered(letters.tidy(name))) }

@@ -100,7 +100,7 @@ internal fn Drafter.new(learned: Model, request: Request) -> Drafter fails Reque
 
   before = letters.lowered(beginning)
   after = letters.lowered(ending)
-  plan = growth.plan(learned.chain, before, after, least - fixed, longest - fixed)
+  plan = growth.plan(learned.chain, before, after, least - fixed, longest - fixed, learned.finals())
   Drafter { beginning, ending, plan: plan else fail :out_of_reach }
 }
 
