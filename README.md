@@ -56,7 +56,7 @@ A batch is `:full(names)`, or `:short(shortfall)` if the attempts ran out. Each 
 | Filter | What to try |
 |-|-|
 | `:banned` | Look for a banned fragment in the beginning or the ending. |
-| `:example`, `:near_example` | A lower order, a smaller distance, or more examples. |
+| `:example`, `:near_example` | A lower order, a smaller distance, or more examples. An example that's listed many times is copied more, so removing repeats helps. |
 | `:repeat`, `:near_earlier` | Longer names, a smaller distance, or more attempts. |
 | `:unjoined` | Look for an ending that starts with an accent, which would join the letter before it. |
 
