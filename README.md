@@ -29,6 +29,8 @@ demo/main.stet is a longer program, with a blend and a short batch.
 | `Model.blend([Style { names, weight }, …], order = 3)` | Learns from several lists. A list's share of the attempts goes by its weight, and not by its size. A short list has more of its attempts rejected. |
 | `model.score(text)` | How typical any text is, above 0 and up to 1. It's the geometric mean of the chances of its letters and its end, so only compare scores from one model. |
 
+Whitespace and byte order marks around an example, a taken name or a scored text are dropped.
+
 Learning fails with `:no_examples`, or with `:bad_weight` for a weight that's negative or isn't finite.
 
 ## Inventing
@@ -37,7 +39,7 @@ Learning fails with `:no_examples`, or with `:bad_weight` for a weight that's ne
 | In `Rules` | Default | Meaning |
 |-|-|-|
 | `distance` | 1 | A name this many edits or fewer from an example or an earlier name is rejected. An edit adds, drops or changes a letter. With 0, only copies are rejected. |
-| `banned` | `[]` | Fragments that no name may contain, even across its beginning or ending. |
+| `banned` | `[]` | Fragments that no name may contain, even across its beginning or ending. Byte order marks, carriage returns and line feeds at either end of one are dropped, but its spaces count. |
 | `taken` | `[]` | Names to treat as earlier results, such as the last run's `given()`. |
 
 All three ignore case, but not accents. `generator.invent(request, edit rng)` makes a batch.
@@ -51,6 +53,8 @@ All three ignore case, but not accents. `generator.invent(request, edit rng)` ma
 
 The last invented letter before an ending is never a space, a hyphen or any other word break, whatever the ending's case. So the ending "Smith" is always attached, as in "HesanSmith", and " Smith" is always a word of its own, as in "Petery Smith".
 
+No letter directly follows an invented ς or Hebrew final letter, unless an example that was learned has that final letter before a letter. Names that would break either of these rules use up no attempts.
+
 A batch is `:full(names)`, or `:short(shortfall)` if the attempts ran out. Each name has its `text`, which is in NFC, and its `score`. A shortfall has the `names` that were made, and `top_filter()` says which filter rejected the most. It prints as, for example, "made 30 of 500 names in 2000 attempts, of which 1568 were too near an earlier name".
 
 | Filter | What to try |
@@ -60,7 +64,7 @@ A batch is `:full(names)`, or `:short(shortfall)` if the attempts ran out. Each 
 | `:repeat`, `:near_earlier` | Longer names, a smaller distance, or more attempts. |
 | `:unjoined` | Look for an ending that starts with an accent, which would join the letter before it. |
 
-`invent` fails if no name could have the length at all: with `:no_room` if the beginning and ending fill it, or `:out_of_reach` if the examples show no way to end there.
+`invent` fails if no name could have the length at all: with `:no_room` if the beginning and ending fill it, or `:out_of_reach` if the examples show no way to end there within those two rules. For instance, if every example ends in ς, an ending can't start with a letter that no example has.
 
 Some invented names are clumsy. For the best ones, ask for more than you need and keep those with the highest scores.
 
@@ -77,13 +81,13 @@ On one core, from the demo's fifty English towns:
 Learning a million examples takes 4 s. Each call of `invent` first makes a plan, whose time and memory grow with the size of the model times the length of the names. So ask for one large batch and not many small ones, and if strangers choose the examples, the distance, the length or the count, limit them first.
 
 ## What's proved
-These are about calls that return, and rely on the claims of Stet's unicode and random packages. They leave out blank examples, blank taken names and empty fragments. To *fold* a text is to put it in the one form that ignores case, and how its accents were typed.
+These are about calls that return, and rely on the claims of Stet's unicode and random packages. They leave out examples, taken names and fragments that are empty once they're trimmed. To *trim* a name is to drop the whitespace and byte order marks around it, and to trim a fragment is to drop the byte order marks and line ends. To *fold* a text is to put it in the one form that ignores case, and how its accents were typed.
 
 | Proved | Where the proof stops |
 |-|-|
-| Of all the names that a generator gives out, in any batch, none is a copy of an example, a taken name or another of them, or is within the distance of one. That holds as the names are written, once they're trimmed and their accents are joined, and also with case ignored as Unicode does by default. | For edits, case is ignored one letter at a time, so ß isn't ss there. That the Turkish ı and İ count as i is only tested. |
-| No name contains a banned fragment just as you gave it, or once both are folded. Texts that Unicode matches apart from case, or from how their accents were typed, are folded alike. | That a fragment in another case is still there when the name around it is folded is only tested. |
-| Each name has the beginning and the ending, with their accents joined, and a length that was asked for. At least one character stands between them, though it may be a space. | That joining accents wouldn't shorten a name is checked on every attempt, by the `:unjoined` filter. The limits of `:like_examples` are proved to be the lengths of examples. That they're the shortest and the longest is only tested. |
+| Of all the names that a generator gives out, in any batch, none is a copy of an example, a taken name or another of them, or is within the distance of one. That holds as the names are written, once they're trimmed and their accents are joined, and also with case ignored as Unicode does by default. | For edits, case is ignored one letter at a time, so ß isn't ss there. That the Turkish ı and İ count as i is only tested. A trimmed name is proved to have no byte order mark at either end. That trimming drops all the whitespace, and nothing else, is only tested. |
+| No name contains a banned fragment just as you gave it, or once it's trimmed, or once it's trimmed and both are folded. A trimmed fragment has no byte order mark or line end at either end. Texts that Unicode matches apart from case, or from how their accents were typed, are folded alike. | That a fragment in another case is still there when the name around it is folded is only tested. So is that trimming a fragment drops nothing else. |
+| Each name has the beginning and the ending, with their accents joined, and a length that was asked for. At least one character stands between them. | That the last of those is no word break before an ending, and that no letter follows a final one, is only tested. That joining accents wouldn't shorten a name is checked on every attempt, by the `:unjoined` filter. The limits of `:like_examples` are proved to be the lengths of examples. That they're the shortest and the longest is only tested. |
 | `invent` fails with `:no_room` exactly when the length leaves none. A failure gives out no names. | When it fails with `:out_of_reach` is only tested. |
 | An attempt is rejected exactly when it breaks a rule, and is counted under the first filter whose rule it breaks. | The rules compare folded names, and look for bans in folded pieces of a name. That this keeps different letters apart, as with n and ñ, and finds no fragment that isn't there, is only tested. |
 | No batch makes more attempts than were allowed. A full one has exactly the count. A short one has fewer, used every attempt, and has each filter's true count. It blames the one with the highest, or the first of those that tie. | The wording of its message is only tested. So is that the attempts vary enough for batches to fill. |
@@ -93,7 +97,8 @@ The compiler checks that learning and inventing use no clock, file or random num
 ## What's only tested
 Besides the right-hand column, that's all of the learning, blending, capitals and scores, that a seed keeps its names from one version to the next, and that nothing panics or runs forever. The indexes and sums that aren't proved safe are checked at run time.
 
-- Generated runs of batches are compared with a plain version of the rules, name by name and count by count. They use blends, loose accents, ß, Greek's sigmas and Turkish's i's.
+- Generated runs of batches are compared with a plain version of the rules, name by name and count by count. They use blends, byte order marks, line ends, loose accents, ß, Greek's sigmas and Turkish's i's.
 - Bans and copies are tried with every letter that has a case or an accent, in each case and typed each way. Bans are also tried beside a loose accent, and capitals with each of those letters.
 - The search for near names, the bans and the growing are each compared with a plain version.
+- Drafts from small generated lists are compared with a plain list of every name that the rules on word breaks and final letters allow. A length has to be out of reach exactly when that list is empty.
 - A script measures every pair of 5,000 names.
