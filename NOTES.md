@@ -1,8 +1,7 @@
 # Notes
 
 ## Open questions
-- **Can a letter follow a Hebrew final letter that has a vowel point?** Taken as yes, since the point is what directly follows it. This only arises from examples with points. The alternative is to look past the points.
-- **Is a ς still a final letter where it's written as Σ, as at the start of a word?** Taken as yes, so no letter follows it there either, unless every invented letter is a capital. The alternative is to plan each letter's case too, for a few more names that start with Σ.
+- **Is a vowel still directly before a cluster if it has an accent that Unicode can't join to it, as in Yoruba's "ẹ́"?** Taken as no. Such an accent is a letter of its own, as it is for edits, and is neither a vowel nor a consonant. So it also ends a cluster. The alternative is to look past such accents.
 
 ## Rules that must always hold
 1. I never get one of my examples back, or a name within my edit distance of one, even if the example came with a byte order mark.
@@ -13,6 +12,8 @@
 6. The same examples, requests and random numbers give me the same names.
 7. A name is only rejected if it breaks a rule, and is counted under a filter that it broke.
 8. An ending that I ask for is never split from the invented letters by a space or a hyphen that I didn't write.
+9. Every name in a batch meets every standard that I set for it.
+10. A name that a standard turned away never blocks a later one.
 
 ## Other rules
 - Every filter ignores case, and how an accented letter was typed, so "ASHFORD" is a copy of "Ashford". Accents themselves count, so banning "ano" doesn't ban "año".
@@ -31,12 +32,23 @@
 - An accent that Unicode can't join to its letter is a letter of its own, in lengths, bans and edits. So banning "q" bans "q́".
 - For bans and copies, "ß" is "ss". For edit distance it's one letter, and so is any other whose capital is written as two, such as "ΐ". So "Gießen" is a copy of "GIESSEN", but "Gießer" isn't one edit from it.
 - A beginning or an ending that contains a banned fragment isn't an error. The batch comes back empty, and blames the ban.
-- If several filters would reject a name, the first of banned, example, near_example, repeat, near_earlier and unjoined gets the blame. That order also breaks a tie for the top filter. If nothing was rejected, there's no top filter.
+- If several filters would reject a name, the first of banned, word_count, word_length, unsayable, low_score, example, near_example, repeat, near_earlier and unjoined gets the blame. That order also breaks a tie for the top filter. If nothing was rejected, there's no top filter.
 - A name that NFC would change, by joining or reordering its accents, is rejected as unjoined and isn't mended, since that could change its length, its beginning or its ending.
 - `:like_examples` runs from the shortest example's length to the longest's plus the beginning and the ending.
 - Invented letters are capitals where most of the examples have them: first in the name, inside a word, or after a given mark such as a space. So a list of "McKay" and "Smith" gives "Mcnab". A letter with no one-letter capital, such as ß, stays small.
 - A space, a hyphen or an apostrophe is only invented after a letter that it follows in some example.
 - The word breaks that can't be invented just before an ending are all of Unicode's dashes and whitespace, tabs included. An apostrophe isn't one.
-- An invented ς, or one of Hebrew's five final letters, is never directly followed by a letter of any alphabet, whether that's invented or starts the ending. Anything else can follow it, such as a space, a hyphen or a digit. Each of the six is let off if some learned example has it before a letter. One that ends my beginning isn't invented, so any letter can follow it.
+- An invented ς, or one of Hebrew's five final letters, is never directly followed by a letter of any alphabet, whether that's invented or starts the ending. Anything else can follow it, such as a space, a hyphen, a digit or a vowel point, and a letter can follow that. A ς counts even where it's written as Σ, unless every invented letter is a capital. Each of the six is let off if some learned example has it before a letter. One that ends my beginning isn't invented, so any letter can follow it.
 - A name that would split off its ending, or have a letter after a final one, uses up no attempt, and no filter is blamed for it. If no other name has the length, the request fails as out of reach.
 - The fallback knows the vowels of the Latin, Greek and Cyrillic alphabets, and counts y, й and ў among them, but not ъ. Other scripts are learned by their letters alone.
+
+### Standards
+- A request can set a number of words, a word length, that names are sayable, and a lowest score. Each is off by default, and is for that batch alone. A name that misses one uses an attempt, and isn't remembered.
+- Words are counted in the whole name. Any of Unicode's whitespace separates them, and nothing else does, so a dash between two spaces is a word.
+- The word length applies to the whole of each word that has an invented letter, which can be a hyphen or an apostrophe. A word that's all mine is let off, even if the space beside it was invented.
+- A consonant is a Latin, Greek or Cyrillic letter that isn't one of the fallback's vowels, with case ignored as it is for edits. So ь and ъ are consonants, and ñ isn't n. A cluster is a whole run of two or more, and its place is whether there's a vowel directly before it, and directly after it.
+- A name is sayable if each cluster that has an invented letter is a cluster of a learned example, in the same place. Every list with a weight above 0 counts, however tiny.
+- A cluster between two vowels that reaches into my beginning or ending also passes if its invented part is one letter, or would pass with the word cut at each join that it crosses. If it crosses both, that takes an example that has the invented part with no vowel on either side, as "St Ives" has "st".
+- A name that would be rejected as unjoined meets the standards first, with its accents joined. As many letters at each end count as mine as my beginning and ending have.
+- A standard that can never be met isn't an error. The batch comes back empty, with each attempt blamed as usual.
+- A request fails, and names the standard, if a range holds no number above 0, or the lowest score isn't a number from 0 to 1. That holds for a count of 0 too. The errors come in this order: no room, the number of words, the word length, the lowest score, and out of reach.
