@@ -7,6 +7,7 @@ import ./roster { Roster, is_copy, is_near, without_blanks }
 // Why a name was rejected. If several apply, the first in this table gets the blame.
 pub table Filter | reason: Str {
   banned         | "had a banned fragment"
+  word_count     | "had the wrong number of words"
   example        | "copied an example"
   near_example   | "were too near an example"
   repeat         | "repeated an earlier name"
@@ -31,9 +32,17 @@ spec fn are_apart(a: Str, b: Str, distance: Int) -> Bool {
   not is_copy(a, b) and not is_near(a, b, distance)
 }
 
-// The first rule that a name breaks, if `given` were the names before it.
-pub spec fn first_broken(name: Str, rules: Rules, examples: [Text], given: [Text]) -> Filter? {
+// The first rule that a name breaks, if `given` were the names before it, and `missed` the first
+// standard that it misses.
+pub spec fn first_broken(
+  name: Str,
+  missed: Filter?,
+  rules: Rules,
+  examples: [Text],
+  given: [Text],
+) -> Filter? {
   if is_banned(name, rules.banned) { return :banned }
+  if missed is not none { return missed }
   if (any other in without_blanks(examples) { is_copy(other, name) }) { return :example }
   if (any other in without_blanks(examples) { is_near(other, name, rules.distance) }) {
     return :near_example
@@ -96,12 +105,14 @@ pub fn Filters.new(examples: [Text], take rules: Rules) -> Filters {
 }
 
 // Returns the filter that rejects the name. If none does, it counts as an earlier name from now on.
-pub fn Filters.admit(edit self, name: Str) -> Filter? {
-  claim result == first_broken(name, @rules, @examples, old @admitted)
+// `missed` is the first of its batch's standards that it misses.
+pub fn Filters.admit(edit self, name: Str, missed: Filter? = none) -> Filter? {
+  claim result == first_broken(name, missed, @rules, @examples, old @admitted)
   claim @admitted == if result is none { old @admitted + [name] } else { old @admitted }
   claim @rules == old @rules and @examples == old @examples
 
   if @bans.forbids(name) { return :banned }
+  if missed is not none { return missed }
 
   identity = roster.identity(name)
   word = roster.key(name)

@@ -16,6 +16,13 @@ test "a rejected name doesn't get in the way of others" {
   expect filters.admit("Mudford") == :banned and filters.admit("Midford") is none
 }
 
+test "a missed standard comes after a ban and before a copy, and isn't remembered" {
+  var filters = Filters(["Ashford"], Rules { banned: ["mud"] })
+  expect filters.admit("Mudford", :word_count) == :banned
+  expect filters.admit("Ashford", :word_count) == :word_count
+  expect filters.admit("Ashport", :word_count) == :word_count and filters.admit("Ashport") is none
+}
+
 test "the distance that was chosen is too near, and one more isn't" {
   distance = each(0, 1, 2, 3)
   var filters = Filters(["aaaaaa"], Rules { distance })

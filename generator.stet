@@ -5,6 +5,7 @@ import ./filters { Filter, Filters, Rules }
 import ./letters { trimmed }
 import ./model { Model }
 import ./request { Drafter, Request, RequestError }
+import ./standards { Standards }
 
 // `score` is what `Model.score` gives the text.
 pub data Name { text: Text, score: F64 }
@@ -122,7 +123,7 @@ pub fn Generator.invent(edit self, wanted: Request, edit rng: Rng) -> Batch fail
   // These count the calls themselves, so they cover a full batch too, which reports no attempts.
   claim Drafter.draft.calls.size <= wanted.attempt_limit()
   claim Filters.admit.calls.size == Drafter.draft.calls.size
-  claim before Filters.admit(_, tried) { last Drafter.draft returned tried }
+  claim before Filters.admit(_, tried, _) { last Drafter.draft returned tried }
 
   // The report is of what happened. `admit` claims that its answer is the first rule that's broken.
   claim if succeeds and result is :short(shortfall) {
@@ -132,6 +133,7 @@ pub fn Generator.invent(edit self, wanted: Request, edit rng: Rng) -> Batch fail
   }
 
   drafter = Drafter(@model, wanted)
+  standards = Standards(wanted)
   var names = List<Name>(), rejections = Map<Filter, Int>(), attempts: Size = 0
   while names.size < wanted.count and attempts < wanted.attempt_limit() {
     // Every attempt ends as a name or as one filter's rejection.
@@ -144,7 +146,7 @@ pub fn Generator.invent(edit self, wanted: Request, edit rng: Rng) -> Batch fail
 
     // The filters see the whole name, just as the caller will.
     text = drafter.draft(@model, edit rng)
-    if @filters.admit(text) is some(filter) {
+    if @filters.admit(text, standards.first_missed(text)) is some(filter) {
       rejections.increment(filter)
     } else {
       names.push(Name { score: @model.score(text), text })

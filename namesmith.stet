@@ -26,6 +26,7 @@ pub type Generator = generator.Generator
 pub type Rules = filters.Rules
 pub type Request = request.Request
 pub type Length = request.Length
+pub type Span = request.Span
 pub type RequestError = request.RequestError
 
 // What comes back.

@@ -266,6 +266,7 @@ fn complaint(filter: Filter) -> Text {
 
 test complaint {
   :banned       => "2 had a banned fragment"
+  :word_count   => "2 had the wrong number of words"
   :example      => "2 copied an example"
   :near_example => "2 were too near an example"
   :repeat       => "2 repeated an earlier name"
@@ -423,4 +424,27 @@ test "a list that's almost weightless can be the only way to a length" {
   var smith = Generator(Model.blend(styles), Rules { distance: 0 }), rng = random.new(1)
   batch = smith.invent(Request { count: 9, length: :exactly(2) }, edit rng)
   expect texts(batch).sorted() == ["Ay", "Oy"]
+}
+
+fn words_of(name: Str) -> List<Text> { name.split(' ').map(word => copy word) }
+
+test "a request for 0 to 1 words gives names of one word" {
+  names = texts(batch_of(Request { count: 100, words: :between(0, 1) }, examples: people))
+  expect names.size == 100 and names.all(name => words_of(name).size == 1)
+}
+
+test "a number of words that can't be met gives an empty batch, and a ban is blamed first" {
+  request = Request { count: 20, beginning: "Dr ", ending: " Jr", words: :exactly(2) }
+  for (banned, blamed) in [("", Filter.word_count), ("jr", Filter.banned)] {
+    shortfall = shortfall_of(batch_of(request, Rules { banned: [banned] }, people))
+    expect shortfall.names.is_empty() and shortfall.attempts == 2000
+    expect shortfall.rejections == Map.of_pairs([(blamed, 2000)])
+  }
+}
+
+test "a standard is for one batch, and the names that it turned away can come later" {
+  var smith = Generator(Model.learn(people)), rng = random.new(1), same_rng = random.new(1)
+  expect texts(smith.invent(Request { count: 20, words: :exactly(99) }, edit rng)).is_empty()
+  expect smith.invent(Request { count: 20 }, edit same_rng)
+    == batch_of(Request { count: 20 }, examples: people)
 }

@@ -11,6 +11,23 @@ const default_attempts_per_name = 100
 // the shortest example to the longest, with room for the beginning and the ending on top.
 pub type Length = like_examples | exactly(Int) | between(Int, Int)
 
+// The numbers that a standard allows. `between` includes both of its ends.
+pub type Span = exactly(Int) | between(Int, Int)
+
+internal fn Span.has(self, number: Int) -> Bool {
+  match self {
+    :exactly(wanted) => number == wanted
+    :between(low, high) => low <= number <= high
+  }
+}
+
+fn Span.has_positive(self) -> Bool {
+  match self {
+    :exactly(wanted) => wanted > 0
+    :between(low, high) => low <= high and high > 0
+  }
+}
+
 pub data Request {
   count: Size,
   length: Length = :like_examples,
@@ -22,6 +39,12 @@ pub data Request {
 
   // For the whole batch. If it's none, that's 100 for each name that was asked for.
   max_attempts: Size? = none,
+
+  // The rest are standards, for this batch alone. A name that misses one uses an attempt, and
+  // doesn't block a later name.
+
+  // How many words the whole name has. Only whitespace separates them.
+  words: Span? = none,
 }
 
 pub fn Request.attempt_limit(self) -> Int {
@@ -59,13 +82,14 @@ pub spec fn Request.has_room(self) -> Bool {
   }
 }
 
-// A request that no number of attempts could meet.
-pub type RequestError = no_room | out_of_reach
+// A request that can't be carried out. If several of these apply, it fails with the first.
+pub type RequestError = no_room | bad_words | out_of_reach
 
 RequestError is Shown {
   fn text(self) -> Text {
     match self {
       :no_room => "the length leaves no room for a letter between the beginning and the ending"
+      :bad_words => "the number of words allows no number above 0"
       :out_of_reach => "the examples show no way to finish a name of that length"
     }
   }
@@ -97,6 +121,7 @@ internal fn Drafter.new(learned: Model, request: Request) -> Drafter fails Reque
 
   least = max(shortest, fixed + 1)
   if longest < least { fail :no_room }
+  if request.words is some(span) and not span.has_positive() { fail :bad_words }
 
   before = letters.lowered(beginning)
   after = letters.lowered(ending)

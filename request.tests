@@ -68,6 +68,45 @@ test "a length that the examples can't finish in is refused" {
   expect drafts(Request { count: 1, length: :exactly(1) }, ["Yahoo!"]) fails :out_of_reach
 }
 
+fn outcome(request: Request) -> Text {
+  _ = drafts(request, ["Yahoo!"]) catch e { return "{e}" }
+  "drafted"
+}
+
+const spans_with_no_positive: List<Span> = [
+  :exactly(0),
+  :exactly(-1),
+  :between(3, 2),
+  :between(-4, 0),
+  :between(Int.max_value(), Int.min_value()),
+]
+
+const spans_with_a_positive: List<Span> = [
+  :exactly(1),
+  :exactly(999),
+  :between(0, 1),
+  :between(2, 2),
+  :between(Int.min_value(), Int.max_value()),
+]
+
+test "a number of words has to allow a number above 0, even if no names are wanted" {
+  count = each(0, 1)
+  for words in spans_with_no_positive {
+    expect outcome(Request { count, words }) == "the number of words allows no number above 0"
+  }
+
+  for words in spans_with_a_positive { expect outcome(Request { count, words }) == "drafted" }
+}
+
+test "of several things that are wrong with a request, the first is named" {
+  var request = Request { count: 1, length: :exactly(1) }
+  expect drafts(request, ["Yahoo!"]) fails :out_of_reach
+  request.words = :between(3, 2)
+  expect drafts(request, ["Yahoo!"]) fails :bad_words
+  request.ending = "o"
+  expect drafts(request, ["Yahoo!"]) fails :no_room
+}
+
 type Extra = Int where 1 <= it <= 6
 
 test "any text will do" (examples: List<Text>, beginning: Text, ending: Text, extra: Extra) {
