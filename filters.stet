@@ -8,6 +8,7 @@ import ./roster { Roster, is_copy, is_near, without_blanks }
 pub table Filter | reason: Str {
   banned         | "had a banned fragment"
   word_count     | "had the wrong number of words"
+  word_length    | "had a word of the wrong length"
   example        | "copied an example"
   near_example   | "were too near an example"
   repeat         | "repeated an earlier name"

@@ -267,6 +267,7 @@ fn complaint(filter: Filter) -> Text {
 test complaint {
   :banned       => "2 had a banned fragment"
   :word_count   => "2 had the wrong number of words"
+  :word_length  => "2 had a word of the wrong length"
   :example      => "2 copied an example"
   :near_example => "2 were too near an example"
   :repeat       => "2 repeated an earlier name"
@@ -447,4 +448,24 @@ test "a standard is for one batch, and the names that it turned away can come la
   expect texts(smith.invent(Request { count: 20, words: :exactly(99) }, edit rng)).is_empty()
   expect smith.invent(Request { count: 20 }, edit same_rng)
     == batch_of(Request { count: 20 }, examples: people)
+}
+
+fn has_4_to_8_letters(word: Str) -> Bool { 4 <= word.char_count() <= 8 }
+
+test "a word that's all the caller's is let off the word length" {
+  request = Request {
+    count: 200,
+    beginning: "Dr ",
+    ending: " Jr",
+    words: :exactly(4),
+    word_length: :between(4, 8),
+  }
+
+  names = texts(batch_of(request, examples: people))
+  expect names.size == 200
+  for name in names {
+    expect words_of(name) is ["Dr", first, last, "Jr"]
+      and has_4_to_8_letters(first)
+      and has_4_to_8_letters(last)
+  }
 }

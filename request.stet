@@ -45,6 +45,9 @@ pub data Request {
 
   // How many words the whole name has. Only whitespace separates them.
   words: Span? = none,
+
+  // The length of each word that has an invented letter, counted as the whole name's is.
+  word_length: Span? = none,
 }
 
 pub fn Request.attempt_limit(self) -> Int {
@@ -83,13 +86,14 @@ pub spec fn Request.has_room(self) -> Bool {
 }
 
 // A request that can't be carried out. If several of these apply, it fails with the first.
-pub type RequestError = no_room | bad_words | out_of_reach
+pub type RequestError = no_room | bad_words | bad_word_length | out_of_reach
 
 RequestError is Shown {
   fn text(self) -> Text {
     match self {
       :no_room => "the length leaves no room for a letter between the beginning and the ending"
       :bad_words => "the number of words allows no number above 0"
+      :bad_word_length => "the word length allows no number above 0"
       :out_of_reach => "the examples show no way to finish a name of that length"
     }
   }
@@ -122,6 +126,7 @@ internal fn Drafter.new(learned: Model, request: Request) -> Drafter fails Reque
   least = max(shortest, fixed + 1)
   if longest < least { fail :no_room }
   if request.words is some(span) and not span.has_positive() { fail :bad_words }
+  if request.word_length is some(span) and not span.has_positive() { fail :bad_word_length }
 
   before = letters.lowered(beginning)
   after = letters.lowered(ending)

@@ -98,9 +98,21 @@ test "a number of words has to allow a number above 0, even if no names are want
   for words in spans_with_a_positive { expect outcome(Request { count, words }) == "drafted" }
 }
 
+test "so does a word length" {
+  for word_length in spans_with_no_positive {
+    expect outcome(Request { count: 1, word_length }) == "the word length allows no number above 0"
+  }
+
+  for word_length in spans_with_a_positive {
+    expect outcome(Request { count: 1, word_length }) == "drafted"
+  }
+}
+
 test "of several things that are wrong with a request, the first is named" {
   var request = Request { count: 1, length: :exactly(1) }
   expect drafts(request, ["Yahoo!"]) fails :out_of_reach
+  request.word_length = :exactly(0)
+  expect drafts(request, ["Yahoo!"]) fails :bad_word_length
   request.words = :between(3, 2)
   expect drafts(request, ["Yahoo!"]) fails :bad_words
   request.ending = "o"

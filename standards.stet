@@ -1,7 +1,8 @@
 // Judges names by the standards that a request sets for its batch.
 import unicode
 import ./filters { Filter }
-import ./request { Request }
+import ./request { Request, Span }
+import ./runs { Run, runs_in }
 
 internal type Standards { wanted: Request }
 
@@ -10,5 +11,23 @@ internal fn Standards.new(wanted: Request) -> Standards { Standards { wanted } }
 // The filter of the first standard that a name misses.
 internal fn Standards.first_missed(self, name: Str) -> Filter? {
   if @wanted.words is some(span) and not span.has(unicode.words(name).size) { return :word_count }
+  if @wanted.word_length is some(span) {
+    (spelling, invented) = @spelled_out(name)
+    if not words_fit(spelling, invented, span) { return :word_length }
+  }
+
   none
+}
+
+// A name's letters, as its length counts them, and which of them were invented.
+fn Standards.spelled_out(self, name: Str) -> (List<Char>, Run) {
+  spelling = unicode.nfc(name).char_list()
+  from = unicode.nfc(@wanted.beginning).char_count()
+  to = spelling.size - unicode.nfc(@wanted.ending).char_count()
+  (spelling, Run { from, to })
+}
+
+fn words_fit(spelling: [Char], invented: Run, lengths: Span) -> Bool {
+  words = runs_in(spelling.map(letter => not letter.is_space()))
+  words.all(word => word.overlap(invented).is_empty() or lengths.has(word.to - word.from))
 }
