@@ -9,6 +9,7 @@ pub table Filter | reason: Str {
   banned         | "had a banned fragment"
   word_count     | "had the wrong number of words"
   word_length    | "had a word of the wrong length"
+  unsayable      | "weren't sayable"
   example        | "copied an example"
   near_example   | "were too near an example"
   repeat         | "repeated an earlier name"

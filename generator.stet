@@ -133,7 +133,7 @@ pub fn Generator.invent(edit self, wanted: Request, edit rng: Rng) -> Batch fail
   }
 
   drafter = Drafter(@model, wanted)
-  standards = Standards(wanted)
+  standards = Standards(@model, wanted)
   var names = List<Name>(), rejections = Map<Filter, Int>(), attempts: Size = 0
   while names.size < wanted.count and attempts < wanted.attempt_limit() {
     // Every attempt ends as a name or as one filter's rejection.

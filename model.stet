@@ -25,6 +25,9 @@ pub type Model {
   // Every name that it was given, even in a style with no weight.
   pub readonly examples: List<Text>,
 
+  // Those of the examples that have a letter and a weight above 0, trimmed and with accents joined.
+  internal readonly lessons: List<Text>,
+
   internal chain: Chain,
   internal capitals: Capitals,
 
@@ -61,11 +64,15 @@ pub fn Model.blend(styles: [Style], order: Order = default_order) -> Model fails
 
   examples = styles.flat_map(style => style.names)
   var learned = Chain(order), learned_capitals = Capitals(), lengths = List<Size>()
+  var all_lessons = List<Text>()
   for style in styles {
     invariant every length in lengths { length >= 1 and has_length(examples, length) }
 
     lessons = style.names.map(letters.tidy).filter(has_letter)
     if lessons.is_empty() or style.weight == 0.0 { continue }
+
+    // However light a list is, its clusters count, even if its weight rounds to 0 below.
+    all_lessons.extend(lessons)
 
     // Dividing by the top weight keeps the totals finite, however large the weights are.
     weight = style.weight / top_weight / F64(lessons.size)
@@ -82,6 +89,7 @@ pub fn Model.blend(styles: [Style], order: Order = default_order) -> Model fails
 
   Model {
     examples,
+    lessons: all_lessons,
     chain: learned,
     capitals: learned_capitals,
     shortest: lengths.min() else fail :no_examples,

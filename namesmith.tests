@@ -268,6 +268,7 @@ test complaint {
   :banned       => "2 had a banned fragment"
   :word_count   => "2 had the wrong number of words"
   :word_length  => "2 had a word of the wrong length"
+  :unsayable    => "2 weren't sayable"
   :example      => "2 copied an example"
   :near_example => "2 were too near an example"
   :repeat       => "2 repeated an earlier name"
@@ -468,4 +469,63 @@ test "a word that's all the caller's is let off the word length" {
       and has_4_to_8_letters(first)
       and has_4_to_8_letters(last)
   }
+}
+
+test "test users have two words of 4 to 8 letters, and the next batch needn't" {
+  var smith = Generator(Model.learn(people)), rng = random.new(1)
+  request = Request { count: 500, words: :exactly(2), word_length: :between(4, 8), sayable: true }
+  users = texts(smith.invent(request, edit rng)).map(name => words_of(name))
+  expect users.size == 500
+  expect users.all(words => words.size == 2 and words.all(word => has_4_to_8_letters(word)))
+
+  longer = texts(smith.invent(Request { count: 200, words: :exactly(3) }, edit rng))
+    .map(name => words_of(name))
+  expect longer.size == 200 and longer.all(words => words.size == 3)
+  expect longer.any(words => words.any(word => word.char_count() < 4))
+}
+
+const villes = Request {
+  count: 100,
+  length: :exactly(9),
+  beginning: "Sa",
+  ending: "ville",
+  sayable: true,
+}
+
+test "a cluster can end at a join as it ends an example, and an unsayable name can come later" {
+  var smith = Generator(Model.learn(english_towns()), Rules { distance: 0 }), rng = random.new(1)
+  sayable = texts(smith.invent(villes, edit rng))
+  expect sayable.size < 100 and sayable.has("Sandville") and sayable.has("Sathville")
+  expect not sayable.has("Sashville") and not sayable.has("Salkville")
+
+  later = texts(smith.invent(Request { ..villes, sayable: false }, edit rng))
+  expect later.has("Sashville") and later.has("Salkville") and not later.has("Sandville")
+}
+
+test "a list in a blend lends its clusters unless its weight is 0" {
+  weight = each(1.0, 0.0)
+  blend = Model.blend([Style { names: english_towns() }, Style { names: ["Nash"], weight }])
+  var smith = Generator(blend, Rules { distance: 0 }), rng = random.new(1)
+  expect texts(smith.invent(villes, edit rng)).has("Sashville") == (weight > 0.0)
+}
+
+fn has_vowel_third(name: Str) -> Bool { "aeiouy".has(name[2]) }
+
+test "a cluster that ends a name has no second chance" {
+  request = Request { count: 20, length: :exactly(5), beginning: "Ma", ending: "ck", sayable: true }
+  names = texts(batch_of(request, Rules { distance: 0 }, english_towns()))
+  expect names.size < 20 and names.has("Mayck") and names.all(name => has_vowel_third(name))
+}
+
+test "a cluster that's all in the beginning isn't judged" {
+  request = Request { count: 20, beginning: "Sz", sayable: true }
+  names = texts(batch_of(request, Rules { distance: 0 }, english_towns()))
+  expect names.size == 20 and names.all(name => has_vowel_third(name))
+}
+
+test "names in other scripts are all sayable" {
+  cities: List<Text> = ["東京", "大阪", "京都", "横浜", "名古屋", "札幌", "神戸", "福岡"]
+  batch = batch_of(Request { count: 30, sayable: true }, Rules { distance: 0 }, cities)
+  expect batch is :full(_)
+    and batch == batch_of(Request { count: 30 }, Rules { distance: 0 }, cities)
 }

@@ -48,6 +48,9 @@ pub data Request {
 
   // The length of each word that has an invented letter, counted as the whole name's is.
   word_length: Span? = none,
+
+  // Whether consonants may only cluster as they do in the examples.
+  sayable: Bool = false,
 }
 
 pub fn Request.attempt_limit(self) -> Int {

@@ -1,12 +1,17 @@
 // Judges names by the standards that a request sets for its batch.
 import unicode
+import ./clusters { Clusters }
 import ./filters { Filter }
+import ./model { Model }
 import ./request { Request, Span }
 import ./runs { Run, runs_in }
 
-internal type Standards { wanted: Request }
+internal type Standards { wanted: Request, clusters: Clusters? }
 
-internal fn Standards.new(wanted: Request) -> Standards { Standards { wanted } }
+// The clusters are found here and not in learning, so that only a sayable batch pays for them.
+internal fn Standards.new(learned: Model, wanted: Request) -> Standards {
+  Standards { wanted, clusters: if wanted.sayable { Clusters(learned.lessons) } else { none } }
+}
 
 // The filter of the first standard that a name misses.
 internal fn Standards.first_missed(self, name: Str) -> Filter? {
@@ -14,6 +19,11 @@ internal fn Standards.first_missed(self, name: Str) -> Filter? {
   if @wanted.word_length is some(span) {
     (spelling, invented) = @spelled_out(name)
     if not words_fit(spelling, invented, span) { return :word_length }
+  }
+
+  if @clusters is some(clusters) {
+    (spelling, invented) = @spelled_out(name)
+    if not clusters.can_say(spelling, invented) { return :unsayable }
   }
 
   none

@@ -1,4 +1,8 @@
-fn missed(name: Str, request: Request) -> Filter? { Standards(request).first_missed(name) }
+import ./model { Style }
+
+fn missed(name: Str, request: Request) -> Filter? {
+  Standards(Model.learn(["Ava"]), request).first_missed(name)
+}
 
 // The numbers of words, up to 9, that a name is taken to have.
 fn word_counts(name: Str) -> List<Int> {
@@ -49,4 +53,24 @@ test "the number of words is blamed before their length" {
   request = Request { count: 1, words: :exactly(2), word_length: :between(2, 3) }
   expect missed("a", request) == :word_count and missed("a bb", request) == :word_length
   expect missed("aa bbb", request) is none
+}
+
+test "the word length is blamed before a cluster" {
+  request = Request { count: 1, word_length: :exactly(3), sayable: true }
+  expect missed("Glbury", request) == :word_length and missed("Glb", request) == :unsayable
+}
+
+test "every list with a weight above 0 lends its clusters, however light it is" {
+  weight = each(0.0, 1e-320, 1.0)
+  learned =
+    Model.blend([Style { names: ["Ava"], weight: 1e300 }, Style { names: ["Nash"], weight }])
+  verdict = Standards(learned, Request { count: 1, sayable: true }).first_missed("Ash")
+  expect (verdict is none) == (weight > 0.0)
+}
+
+test "how an accent was typed doesn't change a cluster or its place" {
+  learned = Model.learn([each("Éçka", " E\u{301}c\u{327}ka\r")])
+  standards = Standards(learned, Request { count: 1, sayable: true })
+  expect standards.first_missed(each("Óçko", "O\u{301}c\u{327}ko")) is none
+  expect standards.first_missed("Ocko") == :unsayable
 }
