@@ -10,6 +10,7 @@ pub table Filter | reason: Str {
   word_count     | "had the wrong number of words"
   word_length    | "had a word of the wrong length"
   unsayable      | "weren't sayable"
+  low_score      | "scored too low"
   example        | "copied an example"
   near_example   | "were too near an example"
   repeat         | "repeated an earlier name"

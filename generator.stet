@@ -146,7 +146,7 @@ pub fn Generator.invent(edit self, wanted: Request, edit rng: Rng) -> Batch fail
 
     // The filters see the whole name, just as the caller will.
     text = drafter.draft(@model, edit rng)
-    if @filters.admit(text, standards.first_missed(text)) is some(filter) {
+    if @filters.admit(text, standards.first_missed(@model, text)) is some(filter) {
       rejections.increment(filter)
     } else {
       names.push(Name { score: @model.score(text), text })

@@ -269,6 +269,7 @@ test complaint {
   :word_count   => "2 had the wrong number of words"
   :word_length  => "2 had a word of the wrong length"
   :unsayable    => "2 weren't sayable"
+  :low_score    => "2 scored too low"
   :example      => "2 copied an example"
   :near_example => "2 were too near an example"
   :repeat       => "2 repeated an earlier name"
@@ -436,7 +437,14 @@ test "a request for 0 to 1 words gives names of one word" {
 }
 
 test "a number of words that can't be met gives an empty batch, and a ban is blamed first" {
-  request = Request { count: 20, beginning: "Dr ", ending: " Jr", words: :exactly(2) }
+  request = Request {
+    count: 20,
+    beginning: "Dr ",
+    ending: " Jr",
+    words: :exactly(2),
+    lowest_score: 1.0,
+  }
+
   for (banned, blamed) in [("", Filter.word_count), ("jr", Filter.banned)] {
     shortfall = shortfall_of(batch_of(request, Rules { banned: [banned] }, people))
     expect shortfall.names.is_empty() and shortfall.attempts == 2000
@@ -528,4 +536,52 @@ test "names in other scripts are all sayable" {
   batch = batch_of(Request { count: 30, sayable: true }, Rules { distance: 0 }, cities)
   expect batch is :full(_)
     and batch == batch_of(Request { count: 30 }, Rules { distance: 0 }, cities)
+}
+
+fn is_consonant(letter: Char) -> Bool { not "aeiouy".chars.has(letter) }
+
+test "sayable towns start and end as the examples do, and none scores below the lowest" {
+  request = Request { count: 5000, sayable: true, lowest_score: 0.25 }
+  :full(names) = batch_of(request, examples: english_towns()) else panic("the batch is short")
+  for name in names {
+    text = name.text.lower_ascii()
+    (start, _) = unicode.split_prefix_where(text, is_consonant)
+    (_, end) = unicode.split_suffix_where(text, is_consonant)
+    expect name.score >= 0.25
+    expect start.size < 2 or ["br", "ch", "gl", "gr", "shr", "st", "wh"].has(start)
+    expect end.size < 2 or ["ch", "ck", "gh", "ld", "nd", "ng", "rd", "rn", "th"].has(end)
+  }
+}
+
+test "a name whose score is the lowest score is given" {
+  learned = Model.learn(english_towns())
+  lowest_score = learned.score("Brada")
+  request = Request { count: 10, length: :exactly(5), beginning: "B", ending: "ada", lowest_score }
+  expect texts(batch_of(request, Rules { distance: 0 }, english_towns())) == ["Brada"]
+  expect learned.score("Beada") < lowest_score
+}
+
+test "a standard that makes no sense is named, and no name is given out" {
+  var smith = Generator(Model.learn(people)), rng = random.new(1)
+  few = Request { count: 5 }
+  backward = Request { ..few, words: :between(3, 2) }
+  expect smith.invent(backward, edit rng) fails :bad_words
+  expect smith.invent(Request { ..few, word_length: :exactly(0) }, edit rng) fails :bad_word_length
+  expect smith.invent(Request { ..few, lowest_score: 1.5 }, edit rng) fails :bad_lowest_score
+  expect smith.invent(Request { ..few, lowest_score: 0.0 / 0.0 }, edit rng) fails :bad_lowest_score
+  expect smith.invent(Request { ..backward, word_length: :exactly(0) }, edit rng) fails :bad_words
+  expect smith.invent(
+    Request { ..backward, ending: "ton", length: :exactly(3) },
+    edit rng,
+  ) fails :no_room
+  expect smith.given().is_empty()
+}
+
+test "a tie between standards goes to the first, after a ban and before a copy" {
+  order = [Filter.banned, :word_count, :word_length, :unsayable, :low_score, :example]
+  for at, first in order {
+    rejections = Map.of(order[at..].reversed(), filter => (filter, 1))
+    expect Shortfall { names: [], wanted: 1, attempts: rejections.size, rejections }.top_filter()
+      == first
+  }
 }

@@ -51,6 +51,9 @@ pub data Request {
 
   // Whether consonants may only cluster as they do in the examples.
   sayable: Bool = false,
+
+  // From 0 to 1. A name whose score is just this is good enough.
+  lowest_score: F64? = none,
 }
 
 pub fn Request.attempt_limit(self) -> Int {
@@ -89,7 +92,7 @@ pub spec fn Request.has_room(self) -> Bool {
 }
 
 // A request that can't be carried out. If several of these apply, it fails with the first.
-pub type RequestError = no_room | bad_words | bad_word_length | out_of_reach
+pub type RequestError = no_room | bad_words | bad_word_length | bad_lowest_score | out_of_reach
 
 RequestError is Shown {
   fn text(self) -> Text {
@@ -97,6 +100,7 @@ RequestError is Shown {
       :no_room => "the length leaves no room for a letter between the beginning and the ending"
       :bad_words => "the number of words allows no number above 0"
       :bad_word_length => "the word length allows no number above 0"
+      :bad_lowest_score => "the lowest score isn't a number from 0 to 1"
       :out_of_reach => "the examples show no way to finish a name of that length"
     }
   }
@@ -130,6 +134,7 @@ internal fn Drafter.new(learned: Model, request: Request) -> Drafter fails Reque
   if longest < least { fail :no_room }
   if request.words is some(span) and not span.has_positive() { fail :bad_words }
   if request.word_length is some(span) and not span.has_positive() { fail :bad_word_length }
+  if request.lowest_score is some(lowest) and not (0.0 <= lowest <= 1.0) { fail :bad_lowest_score }
 
   before = letters.lowered(beginning)
   after = letters.lowered(ending)

@@ -108,9 +108,29 @@ test "so does a word length" {
   }
 }
 
+test "a lowest score has to be a number from 0 to 1" {
+  for lowest_score in [
+    -1e-300,
+    1.0 + F64.epsilon(),
+    1.5,
+    F64.infinity(),
+    -F64.infinity(),
+    0.0 / 0.0,
+  ] {
+    expect outcome(Request { count: 1, lowest_score })
+      == "the lowest score isn't a number from 0 to 1"
+  }
+
+  for lowest_score in [-0.0, 0.0, 0.5, 1.0] {
+    expect outcome(Request { count: 1, lowest_score }) == "drafted"
+  }
+}
+
 test "of several things that are wrong with a request, the first is named" {
   var request = Request { count: 1, length: :exactly(1) }
   expect drafts(request, ["Yahoo!"]) fails :out_of_reach
+  request.lowest_score = 1.5
+  expect drafts(request, ["Yahoo!"]) fails :bad_lowest_score
   request.word_length = :exactly(0)
   expect drafts(request, ["Yahoo!"]) fails :bad_word_length
   request.words = :between(3, 2)

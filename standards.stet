@@ -13,8 +13,9 @@ internal fn Standards.new(learned: Model, wanted: Request) -> Standards {
   Standards { wanted, clusters: if wanted.sayable { Clusters(learned.lessons) } else { none } }
 }
 
-// The filter of the first standard that a name misses.
-internal fn Standards.first_missed(self, name: Str) -> Filter? {
+// The filter of the first standard that a name misses. `learned` has to be the model that the
+// standards were made for.
+internal fn Standards.first_missed(self, learned: Model, name: Str) -> Filter? {
   if @wanted.words is some(span) and not span.has(unicode.words(name).size) { return :word_count }
   if @wanted.word_length is some(span) {
     (spelling, invented) = @spelled_out(name)
@@ -24,6 +25,10 @@ internal fn Standards.first_missed(self, name: Str) -> Filter? {
   if @clusters is some(clusters) {
     (spelling, invented) = @spelled_out(name)
     if not clusters.can_say(spelling, invented) { return :unsayable }
+  }
+
+  if @wanted.lowest_score is some(lowest) and not (learned.score(name) >= lowest) {
+    return :low_score
   }
 
   none

@@ -1,7 +1,8 @@
 import ./model { Style }
 
 fn missed(name: Str, request: Request) -> Filter? {
-  Standards(Model.learn(["Ava"]), request).first_missed(name)
+  learned = Model.learn(["Ava"])
+  Standards(learned, request).first_missed(learned, name)
 }
 
 // The numbers of words, up to 9, that a name is taken to have.
@@ -64,13 +65,25 @@ test "every list with a weight above 0 lends its clusters, however light it is" 
   weight = each(0.0, 1e-320, 1.0)
   learned =
     Model.blend([Style { names: ["Ava"], weight: 1e300 }, Style { names: ["Nash"], weight }])
-  verdict = Standards(learned, Request { count: 1, sayable: true }).first_missed("Ash")
+  verdict = Standards(learned, Request { count: 1, sayable: true }).first_missed(learned, "Ash")
   expect (verdict is none) == (weight > 0.0)
 }
 
 test "how an accent was typed doesn't change a cluster or its place" {
   learned = Model.learn([each("Éçka", " E\u{301}c\u{327}ka\r")])
   standards = Standards(learned, Request { count: 1, sayable: true })
-  expect standards.first_missed(each("Óçko", "O\u{301}c\u{327}ko")) is none
-  expect standards.first_missed("Ocko") == :unsayable
+  expect standards.first_missed(learned, each("Óçko", "O\u{301}c\u{327}ko")) is none
+  expect standards.first_missed(learned, "Ocko") == :unsayable
+}
+
+test "a cluster is blamed before the score" {
+  request = Request { count: 1, sayable: true, lowest_score: 1.0 }
+  expect missed("Glava", request) == :unsayable and missed("Lava", request) == :low_score
+}
+
+test "a score that's just the lowest is good enough, and the next one down isn't" {
+  score = Model.learn(["Ava"]).score("Vava")
+  expect missed("Vava", Request { count: 1, lowest_score: score }) is none
+  expect missed("Vava", Request { count: 1, lowest_score: F64.from_bits(score.bits() + 1) })
+    == :low_score
 }
