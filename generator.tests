@@ -2,7 +2,7 @@
 // from the lists below, so it shares neither the package's folding nor Unicode's tables.
 import ./helpers { plain_distance, plain_stripped, runs_of }
 import ./model { Style }
-import ./request { Length }
+import ./request { Length, Span }
 
 // These come to so few letters that names often collide. They have two cases, three and four, an
 // accent that's joined, typed apart and all alone, a letter that folds to two, a space, a
@@ -55,8 +55,113 @@ fn is_near_any(name: Str, others: [Text], distance: Int) -> Bool {
   others.any(other => plain_distance(plain_letters(other), plain_letters(name)) <= distance)
 }
 
-fn plain_blame(name: Str, rules: Rules, examples: [Text], earlier: [Text]) -> Filter? {
+// A name's letter in its small form, and whether it was invented.
+type Marked { letter: Char, is_invented: Bool }
+
+fn plain_marked(name: Str, beginning: Str, ending: Str) -> List<Marked> {
+  var marked = plain_joined(name).chars
+    .map(letter => Marked { letter: plain_small(letter), is_invented: true })
+  for at, _ in plain_joined(beginning).char_list() { marked[at].is_invented = false }
+  for back in 1..=min(plain_joined(ending).char_count(), marked.size) {
+    marked[marked.size - back].is_invented = false
+  }
+
+  marked
+}
+
+fn plain_words(name: [Marked]) -> List<List<Marked>> {
+  var words: List<List<Marked>> = [[]]
+  for each in name {
+    if each.letter is ' ' | '\r' { words.push([]) } else { words[words.size - 1].push(each) }
+  }
+
+  words.filter(word => not word.is_empty())
+}
+
+fn has_at(name: [Marked], at: Int, wanted: Str) -> Bool {
+  name.get(at) is some(each) and wanted.chars.has(each.letter)
+}
+
+const vowels = "eéií"
+const consonants = "sśßσ"
+
+fn plain_clusters(name: [Marked]) -> List<(Int, Int)> {
+  var found = List<(Int, Int)>()
+  for from in 0..name.size {
+    var to = from
+    while has_at(name, to, consonants) { to += 1 }
+    if to - from >= 2 and not has_at(name, from - 1, consonants) { found.push((from, to)) }
+  }
+
+  found
+}
+
+// A cluster and its place, as "+ss-" for one with a vowel before it and none after it.
+fn placed(name: [Marked], from: Int, to: Int) -> Text {
+  before = if has_at(name, from - 1, vowels) { "+" } else { "-" }
+  after = if has_at(name, to, vowels) { "+" } else { "-" }
+  before + name[from..to].map(each => "{each.letter}").join("") + after
+}
+
+fn plain_sayable(name: [Marked], taught: [Text]) -> Bool {
+  var known = List<Text>()
+  for example in taught {
+    marked = plain_marked(example, "", "")
+    for (from, to) in plain_clusters(marked) { known.push(placed(marked, from, to)) }
+  }
+
+  for (from, to) in plain_clusters(name) {
+    invented = name[from..to].count(each => each.is_invented)
+    if invented == 0 or known.has(placed(name, from, to)) { continue }
+
+    is_between_vowels = has_at(name, from - 1, vowels) and has_at(name, to, vowels)
+    if not is_between_vowels or invented == to - from { return false }
+    if invented == 1 { continue }
+
+    // This really cuts the word, leaving the invented part and any vowel that's still beside it.
+    var cut = name[from..to].filter(each => each.is_invented)
+    if name[from].is_invented { cut.insert(0, name[from - 1]) }
+    if name[to - 1].is_invented { cut.push(name[to]) }
+    if not plain_clusters(cut).all(((start, end)) => known.has(placed(cut, start, end))) {
+      return false
+    }
+  }
+
+  true
+}
+
+fn is_outside(number: Int, span: Span?) -> Bool {
+  match span {
+    none => false
+    some(:exactly(wanted)) => number != wanted
+    some(:between(low, high)) => number < low or number > high
+  }
+}
+
+fn plain_missed(name: Str, score: F64, wanted: Request, taught: [Text]) -> Filter? {
+  marked = plain_marked(name, wanted.beginning, wanted.ending)
+  words = plain_words(marked)
+  if is_outside(words.size, wanted.words) { return :word_count }
+  for word in words {
+    if word.any(each => each.is_invented) and is_outside(word.size, wanted.word_length) {
+      return :word_length
+    }
+  }
+
+  if wanted.sayable and not plain_sayable(marked, taught) { return :unsayable }
+  if wanted.lowest_score is some(lowest) and score < lowest { return :low_score }
+  none
+}
+
+fn plain_blame(
+  name: Str,
+  missed: Filter?,
+  rules: Rules,
+  examples: [Text],
+  earlier: [Text],
+) -> Filter? {
   if rules.banned.any(fragment => has_fragment(name, fragment)) { return :banned }
+  if missed is some(filter) { return filter }
   if copies_any(name, examples) { return :example }
   if is_near_any(name, examples, rules.distance) { return :near_example }
   if copies_any(name, earlier) { return :repeat }
@@ -73,9 +178,18 @@ type Few = Int where 0 <= it <= 2
 type Lists = List<(Words, Few)> where it.size <= 3
 
 // `extra` is how many letters the least length leaves between the beginning and the ending.
-type Span = like_examples | exactly | between(Few)
-type Ask { count: Few, frame: (Affix, Affix)?, span: Span, extra: Few }
+type Reach = like_examples | exactly | between(Few)
+type Ask { count: Few, frame: (Affix, Affix)?, span: Reach, extra: Few }
 type Asks = List<Ask> where 1 <= it.size <= 4
+
+// A request's standards. A pair is a range's low end and its spread.
+type Bar { words: (Few, Few)?, word_length: (Few, Few)?, sayable: Bool, tenths: Few? }
+type Bars = List<Bar> where 1 <= it.size <= 4
+
+fn span_of(pair: (Few, Few)) -> Span {
+  (low, spread) = pair
+  if spread == 0 { :exactly(low + 1) } else { :between(low, low + spread) }
+}
 
 fn spelled(word: [Piece]) -> Text { word.map(piece => pieces[piece]).join("") }
 
@@ -92,6 +206,33 @@ test "batches from a blend agree with the plain rules, name by name and count by
   asks: Asks,
   seed: Int,
 ) {
+  compare_batches(lists, banned, taken, distance, more_order, asks, [], seed)
+}
+
+test "so do batches that have standards, and the batches after them" (
+  lists: Lists,
+  banned: Words,
+  taken: Words,
+  distance: Few,
+  more_order: Few,
+  asks: Asks,
+  bars: Bars,
+  seed: Int,
+) {
+  compare_batches(lists, banned, taken, distance, more_order, asks, bars, seed)
+}
+
+// Each ask has the bar at its own position, if there's one.
+fn compare_batches(
+  lists: Lists,
+  banned: Words,
+  taken: Words,
+  distance: Few,
+  more_order: Few,
+  asks: Asks,
+  bars: [Bar],
+  seed: Int,
+) {
   var styles =
     lists.map(((words, weight)) => Style { names: all_spelled(words), weight: F64(weight) })
   styles.push(Style { names: ["Sı", "ıé", "Eß"] })
@@ -106,7 +247,7 @@ test "batches from a blend agree with the plain rules, name by name and count by
   learned = Model.blend(styles, 1 + more_order)
   var smith = Generator(learned, rules), rng = random.new(seed), same_rng = random.new(seed)
   var earlier = rules.taken.filter(name => plain_trimmed(name) != "")
-  for ask in asks {
+  for at, ask in asks {
     (beginning, ending) = ask.frame.map(frame => (spelled(frame.0), spelled(frame.1))) else ("", "")
     fixed = plain_joined(beginning).char_count() + plain_joined(ending).char_count()
     least = fixed + ask.extra
@@ -120,12 +261,19 @@ test "batches from a blend agree with the plain rules, name by name and count by
       :between(spread) => (Length.between(least, least + spread), least, least + spread)
     }
 
-    wanted = Request {
+    var wanted = Request {
       count: 3 * ask.count,
       length,
       beginning,
       ending,
       max_attempts: attempt_limit,
+    }
+
+    if bars.get(at) is some(bar) {
+      wanted.words = bar.words.map(span_of)
+      wanted.word_length = bar.word_length.map(span_of)
+      wanted.sayable = bar.sayable
+      wanted.lowest_score = bar.tenths.map(tenths => F64(tenths) / 10.0)
     }
 
     if high <= fixed {
@@ -140,7 +288,8 @@ test "batches from a blend agree with the plain rules, name by name and count by
       if kept.size == wanted.count { break }
 
       name = drafter.draft(learned, edit same_rng)
-      if plain_blame(name, rules, examples, earlier + kept) is some(filter) {
+      missed = plain_missed(name, learned.score(name), wanted, taught)
+      if plain_blame(name, missed, rules, examples, earlier + kept) is some(filter) {
         rejections.increment(filter)
       } else {
         kept.push(name)
@@ -167,4 +316,30 @@ test "batches from a blend agree with the plain rules, name by name and count by
 fn middle_of(name: Str, beginning: Str, ending: Str) -> Text? {
   rest = try name.strip_prefix(plain_joined(beginning))
   rest.strip_suffix(plain_joined(ending))
+}
+
+// Drafts seldom have a cluster that crosses a join, so this tries them all.
+test "every short name, cut into three in every way, is judged as the plain standards judge it" {
+  taught: List<Text> = each(["Sße", "eßS", "ssß", "eßße"], ["Ess ße", "ssé", "isßs", "ßß i"])
+  learned = Model.learn(taught)
+  var names: List<Text> = [""]
+  for _ in 0..6 {
+    names = names.flat_map(name => ["e", "s", "ß", " "].map(letter => name + letter))
+  }
+
+  for before in 0..6 {
+    for after in 0..6 - before {
+      // Only the lengths of the beginning and the ending matter.
+      frame = Request { count: 1, beginning: "e".repeat(before), ending: "e".repeat(after) }
+      for wanted in [
+        Request { ..frame, sayable: true },
+        Request { ..frame, word_length: :between(2, 3) },
+      ] {
+        standards = Standards(learned, wanted)
+        for name in names {
+          expect standards.first_missed(learned, name) == plain_missed(name, 1.0, wanted, taught)
+        }
+      }
+    }
+  }
 }
