@@ -5,7 +5,7 @@ import ./filters { Filter, Filters, Rules }
 import ./letters { trimmed }
 import ./model { Model }
 import ./request { Drafter, Request, RequestError }
-import ./standards { Standards }
+import ./standards { Standards, first_unmet }
 
 // `score` is what `Model.score` gives the text.
 pub data Name { text: Text, score: F64 }
@@ -108,7 +108,16 @@ pub fn Generator.invent(edit self, wanted: Request, edit rng: Rng) -> Batch fail
     }
   }
 
+  claim if succeeds {
+    every name in result.names_so_far() {
+      first_unmet(name.text, name.score, wanted, @model.lessons) is none
+    }
+  }
+
   claim (fails :no_room) == not wanted.has_room()
+  claim (fails :bad_words) == (wanted.first_mistake() == :bad_words)
+  claim (fails :bad_word_length) == (wanted.first_mistake() == :bad_word_length)
+  claim (fails :bad_lowest_score) == (wanted.first_mistake() == :bad_lowest_score)
 
   claim if succeeds {
     match result {
@@ -124,6 +133,9 @@ pub fn Generator.invent(edit self, wanted: Request, edit rng: Rng) -> Batch fail
   claim Drafter.draft.calls.size <= wanted.attempt_limit()
   claim Filters.admit.calls.size == Drafter.draft.calls.size
   claim before Filters.admit(_, tried, _) { last Drafter.draft returned tried }
+  claim before Filters.admit(_, tried, missed) {
+    missed == first_unmet(tried, (old @model).score(tried), wanted, old @model.lessons)
+  }
 
   // The report is of what happened. `admit` claims that its answer is the first rule that's broken.
   claim if succeeds and result is :short(shortfall) {
@@ -140,6 +152,10 @@ pub fn Generator.invent(edit self, wanted: Request, edit rng: Rng) -> Batch fail
     invariant attempts == names.size + rejections.values().sum()
     invariant every filter: Filter {
       (rejections.get(filter) else 0) == times_blamed(filter, Filters.admit.calls)
+    }
+
+    invariant every name in names {
+      first_unmet(name.text, name.score, wanted, @model.lessons) is none
     }
 
     attempts += 1

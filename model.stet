@@ -42,11 +42,16 @@ spec fn has_length(names: [Text], length: Int) -> Bool {
   any name in names { letters.tidy(name).char_count() == length }
 }
 
+spec fn lessons_in(style: Style) -> [Text] {
+  if style.weight > 0.0 { style.names.map(letters.tidy).filter(has_letter) } else { [] }
+}
+
 // Learns from one list. Each letter will depend on up to `order` letters before it, so a higher
 // order stays closer to the examples.
 pub fn Model.learn(names: [Text], order: Order = default_order) -> Model fails LearnError
     uses nothing {
   claim if succeeds { result.examples == names }
+  claim if succeeds { result.lessons == names.map(letters.tidy).filter(has_letter) }
 
   Model.blend([Style { names }], order)
 }
@@ -55,6 +60,9 @@ pub fn Model.learn(names: [Text], order: Order = default_order) -> Model fails L
 pub fn Model.blend(styles: [Style], order: Order = default_order) -> Model fails LearnError
     uses nothing {
   claim if succeeds { result.examples == styles.flat_map(style => style.names) }
+  claim if succeeds {
+    result.lessons == styles.flat_map(style => lessons_in(style))
+  }
 
   var top_weight = 0.0
   for at, style in styles {
@@ -65,7 +73,8 @@ pub fn Model.blend(styles: [Style], order: Order = default_order) -> Model fails
   examples = styles.flat_map(style => style.names)
   var learned = Chain(order), learned_capitals = Capitals(), lengths = List<Size>()
   var all_lessons = List<Text>()
-  for style in styles {
+  for done, style in styles {
+    invariant all_lessons == styles[..done].flat_map(each => lessons_in(each))
     invariant every length in lengths { length >= 1 and has_length(examples, length) }
 
     lessons = style.names.map(letters.tidy).filter(has_letter)

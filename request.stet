@@ -14,7 +14,14 @@ pub type Length = like_examples | exactly(Int) | between(Int, Int)
 // The numbers that a standard allows. `between` includes both of its ends.
 pub type Span = exactly(Int) | between(Int, Int)
 
+pub spec fn Span.allows(self, number: Int) -> Bool {
+  (self is :exactly(wanted) and number == wanted)
+    or (self is :between(low, high) and low <= number and number <= high)
+}
+
 internal fn Span.has(self, number: Int) -> Bool {
+  claim result == @allows(number)
+
   match self {
     :exactly(wanted) => number == wanted
     :between(low, high) => low <= number <= high
@@ -22,6 +29,10 @@ internal fn Span.has(self, number: Int) -> Bool {
 }
 
 fn Span.has_positive(self) -> Bool {
+  claim result == any number: Int { number > 0 and @allows(number) }
+
+  prove if self is :exactly(wanted) { @allows(wanted) }
+  prove if self is :between(low, high) and low <= high { @allows(high) }
   match self {
     :exactly(wanted) => wanted > 0
     :between(low, high) => low <= high and high > 0
@@ -91,6 +102,22 @@ pub spec fn Request.has_room(self) -> Bool {
   }
 }
 
+spec fn allows_no_positive(standard: Span?) -> Bool {
+  standard is some(span) and every number: Int { number <= 0 or not span.allows(number) }
+}
+
+// The first thing that's wrong with it, whatever the examples are.
+pub spec fn Request.first_mistake(self) -> RequestError? {
+  if not @has_room() { return :no_room }
+  if allows_no_positive(@words) { return :bad_words }
+  if allows_no_positive(@word_length) { return :bad_word_length }
+  if @lowest_score is some(lowest) and (lowest.is_nan() or lowest < 0.0 or lowest > 1.0) {
+    return :bad_lowest_score
+  }
+
+  none
+}
+
 // A request that can't be carried out. If several of these apply, it fails with the first.
 pub type RequestError = no_room | bad_words | bad_word_length | bad_lowest_score | out_of_reach
 
@@ -120,6 +147,9 @@ internal spec fn Drafter.is_for(self, learned: Model, request: Request) -> Bool 
 internal fn Drafter.new(learned: Model, request: Request) -> Drafter fails RequestError {
   claim if succeeds { result.is_for(learned, request) }
   claim (fails :no_room) == not request.has_room()
+  claim (fails :bad_words) == (request.first_mistake() == :bad_words)
+  claim (fails :bad_word_length) == (request.first_mistake() == :bad_word_length)
+  claim (fails :bad_lowest_score) == (request.first_mistake() == :bad_lowest_score)
 
   beginning = unicode.nfc(request.beginning)
   ending = unicode.nfc(request.ending)
