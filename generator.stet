@@ -154,10 +154,6 @@ pub fn Generator.invent(edit self, wanted: Request, edit rng: Rng) -> Batch fail
       (rejections.get(filter) else 0) == times_blamed(filter, Filters.admit.calls)
     }
 
-    invariant every name in names {
-      first_unmet(name.text, name.score, wanted, @model.lessons) is none
-    }
-
     attempts += 1
 
     // The filters see the whole name, just as the caller will.

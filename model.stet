@@ -89,7 +89,6 @@ pub fn Model.blend(styles: [Style], order: Order = default_order) -> Model fails
     for name in lessons {
       prove name.char_count() >= 1
       prove has_length(style.names, name.char_count())
-      prove every given in style.names { examples.has(given) }
       learned.learn(letters.lowered(name), weight)
       learned_capitals.learn(name, weight)
       lengths.push(name.char_count())

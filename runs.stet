@@ -28,6 +28,8 @@ pub fn runs_in(marks: [Bool]) -> List<Run> {
   for at, is_marked in marks {
     invariant 0 <= from <= at and (from == 0 or not marks[from - 1])
     invariant every inside in from..at { marks[inside] }
+
+    // It has found just the runs that ended before here.
     invariant every run in found { is_run(marks, run.from, run.to) }
     invariant every run: Run {
       if is_run(marks, run.from, run.to) and run.to < at { found.has(run) }
