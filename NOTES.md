@@ -41,14 +41,10 @@
 - An invented ς, or one of Hebrew's five final letters, is never directly followed by a letter of any alphabet, whether that's invented or starts the ending. Anything else can follow it, such as a space, a hyphen, a digit or a vowel point, and a letter can follow that. A ς counts even where it's written as Σ, unless every invented letter is a capital. Each of the six is let off if some learned example has it before a letter. One that ends my beginning isn't invented, so any letter can follow it.
 - A name that would split off its ending, or have a letter after a final one, uses up no attempt, and no filter is blamed for it. If no other name has the length, the request fails as out of reach.
 - The fallback knows the vowels of the Latin, Greek and Cyrillic alphabets, and counts y, й and ў among them, but not ъ. Other scripts are learned by their letters alone.
-
-### Standards
-- A request can set a number of words, a word length, that names are sayable, and a lowest score. Each is off by default, and is for that batch alone. A name that misses one uses an attempt, and isn't remembered.
-- Words are counted in the whole name. Any of Unicode's whitespace separates them, and nothing else does, so a dash between two spaces is a word.
-- The word length applies to the whole of each word that has an invented letter, which can be a hyphen or an apostrophe. A word that's all mine is let off, even if the space beside it was invented.
-- A consonant is a Latin, Greek or Cyrillic letter that isn't one of the fallback's vowels, with case ignored as it is for edits. So ь and ъ are consonants, and ñ isn't n. A cluster is a whole run of two or more, and its place is whether there's a vowel directly before it, and directly after it.
-- A name is sayable if each cluster that has an invented letter is a cluster of a learned example, in the same place. Every list with a weight above 0 counts, however tiny.
-- A cluster between two vowels that reaches into my beginning or ending also passes if its invented part is one letter, or would pass with the word cut at each join that it crosses. If it crosses both, that takes an example that has the invented part with no vowel on either side, as "St Ives" has "st".
-- A name that would be rejected as unjoined meets the standards first, with its accents joined. As many letters at each end count as mine as my beginning and ending have.
-- A standard that can never be met isn't an error. The batch comes back empty, with each attempt blamed as usual.
-- A request fails, and names the standard, if a range holds no number above 0, or the lowest score isn't a number from 0 to 1. That holds for a count of 0 too. The errors come in this order: no room, the number of words, the word length, the lowest score, and out of reach.
+- Any of Unicode's whitespace separates words, and nothing else does, so a dash between two spaces is a word.
+- An invented hyphen or apostrophe is an invented letter of its word. A word that's all mine is let off the word length, even if the space beside it was invented.
+- In a cluster, a consonant is a Latin, Greek or Cyrillic letter that isn't one of the fallback's vowels, with case ignored as it is for edits. So ь and ъ are consonants, and ñ isn't n.
+- Every list with a weight above 0 lends its clusters, however tiny the weight is.
+- If a cluster crosses both joins, and its invented part is two letters or more, its second chance takes an example that has that part with no vowel on either side, as "St Ives" has "st".
+- A name that would be rejected as unjoined is judged by the standards first, with its accents joined. As many letters at each end count as mine as my beginning and ending have.
+- A standard that makes no sense is an error even if the count is 0.

@@ -585,3 +585,13 @@ test "a tie between standards goes to the first, after a ban and before a copy" 
       == first
   }
 }
+
+test "banning the examples keeps out a name that only adds to one, which no standard does" {
+  request = Request { count: 200, ending: "bury", sayable: true, lowest_score: 0.25 }
+  examples = english_towns()
+  unbanned = texts(batch_of(request, examples: examples))
+  expect unbanned.any(name => examples.any(town => name.starts_with(town)))
+
+  names = texts(batch_of(request, Rules { banned: examples }, examples))
+  expect names.size == 200 and not names.any(name => examples.any(town => name.contains(town)))
+}
