@@ -1,24 +1,26 @@
 # Notes
 
 ## Open questions
-- **Is a vowel still directly before a cluster if it has an accent that Unicode can't join to it, as in Yoruba's "ẹ́"?** Taken as no. Such an accent is a letter of its own, as it is for edits, and is neither a vowel nor a consonant. So it also ends a cluster. The alternative is to look past such accents.
+- **Should a seed give the same people even where a user name would break rule 1, 2 or 3?** Taken as no, since those rules must always hold. "New Town" passes a ban on "newt", but "newtown" doesn't, and "Mary Ann" and "Mar Yann" would be one login. Such a person is rejected, under the filter that the user name broke, and the batch can differ from there on. A user name that was given out also blocks a later name that's near it, however that's written.
+- **Should a user name's accents be joined?** Taken as yes, since every name's text is in NFC. It only matters where rewriting lets Unicode join or reorder a loose accent: "J̌" is two code points, but its small letter "ǰ" is one. The alternative is to leave the accent loose, which looks the same.
 
 ## Rules that must always hold
 1. I never get one of my examples back, or a name within my edit distance of one, even if the example came with a byte order mark.
 2. I never get the same name twice, or two names within my edit distance of each other, even in different batches.
 3. No name contains a fragment that I banned, even one that runs into the beginning or the ending that I asked for, and even if it came with a byte order mark or a line's end.
-4. Every name has the length, the beginning and the ending that I asked for, with at least one invented letter between them. Joining its accents doesn't change that.
+4. Every name has the length, the beginning and the ending that I asked for, with at least one invented letter between them. Joining its accents doesn't change that. For a user name, this goes by the name before it's rewritten.
 5. A batch has as many names as I asked for, or else says that it's short, and which filter rejected the most. It never tries more often than I allowed.
 6. The same examples, requests and random numbers give me the same names.
 7. A name is only rejected if it breaks a rule, and is counted under a filter that it broke.
 8. An ending that I ask for is never split from the invented letters by a space or a hyphen that I didn't write.
-9. Every name in a batch meets every standard that I set for it.
+9. Every name in a batch meets every standard that I set for it. For a user name, this goes by the name before it's rewritten.
 10. A name that a standard turned away never blocks a later one.
+11. A user name has no whitespace, and no capital that has a small letter.
 
 ## Other rules
 - Every filter ignores case, and how an accented letter was typed, so "ASHFORD" is a copy of "Ashford". Accents themselves count, so banning "ano" doesn't ban "año".
 - The Turkish ı and İ are the same letter as i, since the package isn't told the language. So banning "ır" bans "Irmak", and also "Mira".
-- A ban doesn't reach across a space or a hyphen. Banning "newt" allows "New Town".
+- A ban doesn't reach across a space or a hyphen. Banning "newt" allows "New Town", except as a user name.
 - Swapping two letters is two edits.
 - A beginning and an ending never share letters.
 - A list with a tiny weight still decides what only it has seen. Blend English towns into Japanese ones at a weight of 1e-12, and the beginning "Ke" can still give "Kesterfield".
@@ -29,7 +31,7 @@
 - Any other invisible character is a letter, since some scripts need them. So is a byte order mark inside a name.
 - An example with no letter, digit or symbol like ★, such as "--", teaches nothing, but still isn't copied. The same goes for a style whose weight is 0.
 - Byte order marks, carriage returns and line feeds at either end of a banned fragment are dropped. Its spaces count. If nothing is left, it bans nothing.
-- An accent that Unicode can't join to its letter is a letter of its own, in lengths, bans and edits. So banning "q" bans "q́".
+- An accent that Unicode can't join to its letter is a letter of its own, in lengths, bans, edits and clusters. So banning "q" bans "q́". It's neither a vowel nor a consonant, so it ends a cluster, and one that follows Yoruba's "ẹ́" has no vowel directly before it.
 - For bans and copies, "ß" is "ss". For edit distance it's one letter, and so is any other whose capital is written as two, such as "ΐ". So "Gießen" is a copy of "GIESSEN", but "Gießer" isn't one edit from it.
 - A beginning or an ending that contains a banned fragment isn't an error. The batch comes back empty, and blames the ban.
 - If several filters would reject a name, the first of banned, word_count, word_length, unsayable, low_score, example, near_example, repeat, near_earlier and unjoined gets the blame. That order also breaks a tie for the top filter. If nothing was rejected, there's no top filter.
@@ -48,3 +50,6 @@
 - If a cluster crosses both joins, and its invented part is two letters or more, its second chance takes an example that has that part with no vowel on either side, as "St Ives" has "st".
 - A name that would be rejected as unjoined is judged by the standards first, with its accents joined. As many letters at each end count as mine as my beginning and ending have.
 - A standard that makes no sense is an error even if the count is 0.
+- A person who was given out as a user name still blocks later names, as if written in the usual way.
+- If a person and their user name break different rules, the first filter of the two gets the blame.
+- In a user name, Σ is always σ, and both I and İ are i. A final letter stays as it is, though a letter may follow it once the space is dropped.
