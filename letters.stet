@@ -13,6 +13,17 @@ pub fn trimmed(name: Str) -> Str {
 // Trims a name, and joins each accent to its letter where Unicode can.
 pub fn tidy(name: Str) -> Text { unicode.nfc(trimmed(name)) }
 
+// A name without its whitespace, and with a small letter for each capital. Either change can let a
+// loose accent join the letter before it, so accents are joined again.
+pub fn user_name(name: Str) -> Text {
+  var unspaced = ""
+  for letter in name.chars {
+    if not letter.is_space() { unspaced.push_char(letter) }
+  }
+
+  unicode.nfc(unicode.lower_simple(unspaced))
+}
+
 // A form that's the same however a text is cased, and however its accents were typed. Folding in
 // full makes "ß" into "ss". Turkish pairs I with ı and İ with i, where other languages pair I with
 // i, so all four have to be one letter.

@@ -17,6 +17,32 @@ test "of all the invisible characters, only a byte order mark is dropped with wh
   }
 }
 
+test user_name {
+  "Karen Wiles"               => "karenwiles"
+  " A\tB\u{a0}C\u{3000}D\r\n" => "abcd"
+  "Émile O'Neil-Day 2"        => "émileo'neil-day2"
+  "A\u{200b}B\u{feff}"        => "a\u{200b}b\u{feff}"
+  "東京 ℂ"                    => "東京ℂ"
+
+  // Each capital becomes one letter, whatever stands beside it, and small letters aren't folded.
+  "ΒΟΛΟΣ Άργος"               => "βολοσάργος"
+  "İzmir Iğdır"               => "izmiriğdır"
+  "GROẞE Straße"              => "großestraße"
+
+  // The accents stay, and are joined where they now can be.
+  "J\u{30c}an"                => "\u{1f0}an"
+  "Jose \u{301}"              => "jos\u{e9}"
+  "Q\u{301}"                  => "q\u{301}"
+}
+
+test "no character leaves whitespace or a capital in a user name, even before a loose accent" {
+  for code in 0..0x2_0000 {
+    letter = Char.of(u32(code)) else continue
+    written = user_name("{letter} \u{301}{letter}")
+    expect written.chars.all(each => not each.is_space() and unicode.lower_char(each) == each)
+  }
+}
+
 expect lowered("McÉ 2") == ['m', 'c', 'é', ' ', '2']
 expect lowered("İI") == ['İ', 'i']
 
