@@ -65,10 +65,21 @@ pub type Filters {
   earlier_roster: Roster,
   pub readonly examples: List<Text>,
   pub readonly admitted: List<Text>,
+
+  // The admitted names as they were before any was rewritten as a user name.
+  pub readonly people: ProofOnly<List<Text>>,
+
+  // Until the first user name, it would only repeat `earlier_roster`, and so it's none.
+  people_roster: Roster?,
 }
   claim @bans.is_for(@rules.banned)
   claim @example_roster.names == without_blanks(@examples)
   claim @earlier_roster.names == without_blanks(@rules.taken) + @admitted
+  claim if @people_roster is some(kept) {
+    kept.names == without_blanks(@rules.taken) + @people
+  } else {
+    @people == @admitted
+  }
 
   // What holds of all the names that were ever admitted.
   claim every name in @admitted { unicode.nfc(name) == name }
@@ -104,16 +115,47 @@ pub fn Filters.new(examples: [Text], take rules: Rules) -> Filters {
     rules,
     examples,
     admitted: [],
+    people: proof_only([]),
+    people_roster: none,
   }
 }
 
 // Returns the filter that rejects the name. If none does, it counts as an earlier name from now on.
 // `missed` is the first of its batch's standards that it misses.
-pub fn Filters.admit(edit self, name: Str, missed: Filter? = none) -> Filter? {
-  claim result == first_broken(name, missed, @rules, @examples, old @admitted)
-  claim @admitted == if result is none { old @admitted + [name] } else { old @admitted }
+//
+// A user name has to pass twice. It's judged as it will come back, since "New Town" hides a
+// fragment or a copy that "newtown" doesn't. And its person is judged among the earlier people, so
+// that a seed gives the same ones however they're written.
+pub fn Filters.admit(
+  edit self,
+  person: Str,
+  missed: Filter? = none,
+  user_name: Str? = none,
+) -> Filter? {
+  spec given = user_name else person
+  claim result == first_of(
+    first_broken(given, missed, @rules, @examples, old @admitted),
+    first_broken(person, missed, @rules, @examples, old @people),
+  )
+  claim @admitted == if result is none { old @admitted + [given] } else { old @admitted }
+  claim @people == if result is none { old @people + [person] } else { old @people }
   claim @rules == old @rules and @examples == old @examples
 
+  if user_name is not none and @people_roster is none { @people_roster = @earlier_roster }
+
+  name = user_name else person
+  var verdict = @judge(name, missed, @earlier_roster)
+  if @people_roster is some(people) { verdict = first_of(verdict, @judge(person, missed, people)) }
+  if verdict is not none { return verdict }
+
+  @earlier_roster.add(name)
+  @admitted.push(name)
+  if edit @people_roster is some(people) { people.add(person) }
+  @people = proof_only(@people + [person])
+  none
+}
+
+fn Filters.judge(self, name: Str, missed: Filter?, earlier: Roster) -> Filter? {
   if @bans.forbids(name) { return :banned }
   if missed is not none { return missed }
 
@@ -121,14 +163,18 @@ pub fn Filters.admit(edit self, name: Str, missed: Filter? = none) -> Filter? {
   word = roster.key(name)
   if @example_roster.has_identity(identity) { return :example }
   if @example_roster.has_key_near(word, @rules.distance) { return :near_example }
-  if @earlier_roster.has_identity(identity) { return :repeat }
-  if @earlier_roster.has_key_near(word, @rules.distance) { return :near_earlier }
+  if earlier.has_identity(identity) { return :repeat }
+  if earlier.has_key_near(word, @rules.distance) { return :near_earlier }
 
   // An accent can land after a letter that Unicode joins it to. The name would then be shorter than
   // it was planned to be, and might lose its beginning or its ending.
   if unicode.nfc(name) != name { return :unjoined }
-
-  @earlier_roster.add(name)
-  @admitted.push(name)
   none
+}
+
+// Whichever comes first in the order of blame.
+fn first_of(a: Filter?, b: Filter?) -> Filter? {
+  one = a else return b
+  other = b else return a
+  if Int(one) <= Int(other) { one } else { other }
 }

@@ -83,3 +83,55 @@ test "a blank example doesn't rule out short names" {
   var filters = Filters([" "], Rules { taken: [""] })
   expect filters.admit("A") is none
 }
+
+fn Filters.admit_user(edit self, person: Str, missed: Filter? = none) -> Filter? {
+  @admit(person, missed, letters.user_name(person))
+}
+
+test "a user name is rejected for a rule that its person doesn't break" {
+  var filters = Filters(["Ashford"], Rules { banned: ["newt"], taken: ["annalee"] })
+  expect filters.admit_user("New Town") == :banned
+  expect filters.admit_user("As H Ford") == :example
+  expect filters.admit_user("Ash Fort") == :near_example
+  expect filters.admit_user("An Na Lee") == :repeat
+  expect filters.admit_user("Mary Ann") is none
+  expect filters.admit_user("Mar Yann") == :repeat
+  expect filters.admit_user("Mar Yana") == :near_earlier
+  expect filters.admitted == ["maryann"]
+
+  // None of those was remembered, and each is fine with its spaces.
+  for person in ["New Town", "As H Ford", "Ash Fort", "An Na Lee", "Mar Yana"] {
+    expect filters.admit(person) is none
+  }
+}
+
+test "a user name is rejected for a rule that only its person breaks" {
+  var filters = Filters(["Mary Smith"], Rules { banned: [" ton"], taken: ["Al B Cole"] })
+  expect filters.admit_user("Ann Tong") == :banned
+  expect filters.admit_user("Mary Smyth") == :near_example
+  expect filters.admit_user("Al B Cole") == :repeat
+  expect filters.admit_user("Jose\u{301} Day") == :unjoined
+}
+
+test "names block each other whichever way each is written" {
+  var filters = Filters([], Rules {})
+  expect filters.admit("Al B Cole") is none and filters.admit("Joanna") is none
+  expect filters.admit_user("Al B Cole") == :repeat and filters.admit_user("Jo An Na") == :repeat
+  expect filters.admit_user("Di E Fox") is none
+  expect filters.admit("Di E Fox") == :repeat and filters.admit("Diefox") == :repeat
+  expect filters.admit("Di E Fix") == :near_earlier and filters.admit("Diefix") == :near_earlier
+  expect filters.admit("Gus H Ide") is none and filters.admit_user("Gus H Ide") == :repeat
+}
+
+test "a user name isn't blocked by one that was never given out" {
+  var filters = Filters(["Jo Anna"], Rules { distance: 0 })
+  expect filters.admit("Mary Ann") is none
+  expect filters.admit_user("Mar Yann") is none and filters.admit_user("Joan Na") is none
+}
+
+test "the first filter that rejects either a person or their user name gets the blame" {
+  var filters = Filters(["Ashford", "St Ives"], Rules { banned: ["newt"] })
+  expect filters.admit_user("New Town", :word_count) == :banned
+  expect filters.admit_user("Ash Ford", :word_count) == :word_count
+  expect filters.admit_user("Ash Ford") == :example and filters.admit_user("St Ives") == :example
+}

@@ -132,8 +132,8 @@ pub fn Generator.invent(edit self, wanted: Request, edit rng: Rng) -> Batch fail
   // These count the calls themselves, so they cover a full batch too, which reports no attempts.
   claim Drafter.draft.calls.size <= wanted.attempt_limit()
   claim Filters.admit.calls.size == Drafter.draft.calls.size
-  claim before Filters.admit(_, tried, _) { last Drafter.draft returned tried }
-  claim before Filters.admit(_, tried, missed) {
+  claim before Filters.admit(_, tried, _, _) { last Drafter.draft returned tried }
+  claim before Filters.admit(_, tried, missed, _) {
     missed == first_unmet(tried, (old @model).score(tried), wanted, old @model.lessons)
   }
 
