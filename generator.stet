@@ -7,7 +7,8 @@ import ./model { Model }
 import ./request { Drafter, Request, RequestError }
 import ./standards { Standards, first_unmet }
 
-// `score` is what `Model.score` gives the text.
+// `score` is what `Model.score` gives the text, or for a user name, the name before it was
+// rewritten.
 pub data Name { text: Text, score: F64 }
 
 pub type Batch = full(List<Name>) | short(Shortfall)
@@ -157,11 +158,12 @@ pub fn Generator.invent(edit self, wanted: Request, edit rng: Rng) -> Batch fail
     attempts += 1
 
     // The filters see the whole name, just as the caller will.
-    text = drafter.draft(@model, edit rng)
-    if @filters.admit(text, standards.first_missed(@model, text)) is some(filter) {
+    person = drafter.draft(@model, edit rng)
+    user_name: Text? = if wanted.user_names { letters.user_name(person) } else { none }
+    if @filters.admit(person, standards.first_missed(@model, person), user_name) is some(filter) {
       rejections.increment(filter)
     } else {
-      names.push(Name { score: @model.score(text), text })
+      names.push(Name { score: @model.score(person), text: user_name else person })
     }
   }
 

@@ -51,6 +51,10 @@ pub data Request {
   // For the whole batch. If it's none, that's 100 for each name that was asked for.
   max_attempts: Size? = none,
 
+  // Whether this batch's names come back as user names, such as "karenwiles" for "Karen Wiles". The
+  // other fields, and the scores, go by the name before it's rewritten.
+  user_names: Bool = false,
+
   // The rest are standards, for this batch alone. A name that misses one uses an attempt, and
   // doesn't block a later name.
 
