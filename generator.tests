@@ -170,6 +170,12 @@ fn plain_blame(
   none
 }
 
+fn plain_user_name(name: Str) -> Text {
+  kept = name.chars.filter(letter => letter is not ' ' | '\r')
+  small = kept.map(letter => if letter is 'ı' | 'ς' { letter } else { plain_small(letter) })
+  plain_joined(small.map(letter => "{letter}").join(""))
+}
+
 type Piece = Int where 0 <= it < 18
 type Word = List<Piece> where it.size <= 3
 type Words = List<Word> where it.size <= 3
@@ -206,7 +212,7 @@ test "batches from a blend agree with the plain rules, name by name and count by
   asks: Asks,
   seed: Int,
 ) {
-  compare_batches(lists, banned, taken, distance, more_order, asks, [], seed)
+  compare_batches(lists, banned, taken, distance, more_order, asks, [], [], seed)
 }
 
 test "so do batches that have standards, and the batches after them" (
@@ -219,10 +225,43 @@ test "so do batches that have standards, and the batches after them" (
   bars: Bars,
   seed: Int,
 ) {
-  compare_batches(lists, banned, taken, distance, more_order, asks, bars, seed)
+  compare_batches(lists, banned, taken, distance, more_order, asks, bars, [], seed)
 }
 
-// Each ask has the bar at its own position, if there's one.
+test "so do batches of user names, among batches of other names" (
+  lists: Lists,
+  banned: Words,
+  taken: Words,
+  distance: Few,
+  more_order: Few,
+  asks: Asks,
+  bars: Bars?,
+  is_usual: [Bool; 4],
+  seed: Int,
+) {
+  user_names = is_usual.map(usual => not usual)
+  compare_batches(lists, banned, taken, distance, more_order, asks, bars else [], user_names, seed)
+}
+
+fn word_of(text: Str) -> Word {
+  text.chars.map(letter => pieces.find("{letter}") else panic("{letter} isn't a piece"))
+}
+
+// Generated lists seldom have a space inside an example, and that's where user names collide.
+test "so do user names that are crowded with spaces" (
+  distance: Few,
+  user_names: [Bool; 4],
+  seed: Int,
+) {
+  lists: Lists = [
+    (["E s", "S e", "e ı"].map(word_of), 2),
+    (["s s", "Ese", "I \u{301}"].map(word_of), 2),
+  ]
+  asks = List.filled(4, Ask { count: 2, frame: (word_of("s"), []), span: :between(2), extra: 2 })
+  compare_batches(lists, [word_of("ee")], [word_of("sse")], distance, 0, asks, [], user_names, seed)
+}
+
+// Each ask has the bar and the choice of user names at its own position, if there's one.
 fn compare_batches(
   lists: Lists,
   banned: Words,
@@ -231,6 +270,7 @@ fn compare_batches(
   more_order: Few,
   asks: Asks,
   bars: [Bar],
+  user_names: [Bool],
   seed: Int,
 ) {
   var styles =
@@ -247,6 +287,7 @@ fn compare_batches(
   learned = Model.blend(styles, 1 + more_order)
   var smith = Generator(learned, rules), rng = random.new(seed), same_rng = random.new(seed)
   var earlier = rules.taken.filter(name => plain_trimmed(name) != "")
+  var people = earlier
   for at, ask in asks {
     (beginning, ending) = ask.frame.map(frame => (spelled(frame.0), spelled(frame.1))) else ("", "")
     fixed = plain_joined(beginning).char_count() + plain_joined(ending).char_count()
@@ -267,6 +308,7 @@ fn compare_batches(
       beginning,
       ending,
       max_attempts: attempt_limit,
+      user_names: user_names.get(at) else false,
     }
 
     if bars.get(at) is some(bar) {
@@ -283,20 +325,27 @@ fn compare_batches(
 
     // The same random numbers give the same drafts, for the plain rules to judge.
     drafter = Drafter(learned, wanted)
-    var kept = List<Text>(), rejections = Map<Filter, Int>()
+    var kept = List<Text>(), names = List<Name>(), rejections = Map<Filter, Int>()
     for _ in 0..attempt_limit {
       if kept.size == wanted.count { break }
 
       name = drafter.draft(learned, edit same_rng)
       missed = plain_missed(name, learned.score(name), wanted, taught)
-      if plain_blame(name, missed, rules, examples, earlier + kept) is some(filter) {
+      text = if wanted.user_names { plain_user_name(name) } else { name }
+      broken = [
+        plain_blame(name, missed, rules, examples, people + kept),
+        plain_blame(text, none, rules, examples, earlier),
+      ]
+
+      if Filter.all.first_where(each => broken.has(each)) is some(filter) {
         rejections.increment(filter)
       } else {
         kept.push(name)
+        earlier.push(text)
+        names.push(Name { text, score: learned.score(name) })
       }
     }
 
-    names = kept.map(text => Name { text, score: learned.score(text) })
     expected: Batch = if kept.size == wanted.count {
       :full(names)
     } else {
@@ -309,7 +358,7 @@ fn compare_batches(
       expect middle_of(name, beginning, ending) is some(middle) and middle != ""
     }
 
-    earlier += kept
+    people += kept
   }
 }
 

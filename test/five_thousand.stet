@@ -5,6 +5,16 @@ import random
 
 const english: Str = embed "../demo/english.txt"
 const japanese: Str = embed "../demo/japanese.txt"
+const people = """
+  Mary Smith
+  Peter Jones
+  Helen Hughes
+  Sarah Wilson
+  Karen Thompson
+  Susan Wright
+  Anna Lloyd-Evans
+  Mark Stone
+  """
 
 fn is_within(a: [u8], b: [u8], edits: Int) -> Bool {
   max_depth 100
@@ -17,16 +27,17 @@ fn is_within(a: [u8], b: [u8], edits: Int) -> Bool {
     or is_within(a, b[1..], edits - 1)
 }
 
-fn check(list: Str, distance: Size) {
+fn check(list: Str, distance: Size, user_names: Bool = false) {
   examples: List<Text> = list.lines().map(line => copy line)
   rules = Rules { distance, banned: ["ass", "hex", "uku"] }
   var generator = Generator(Model.learn(examples), rules), rng = random.new(1)
-  batch = generator.invent(Request { count: 5000 }, edit rng)
+  batch = generator.invent(Request { count: 5000, user_names }, edit rng)
   if batch is :short(shortfall) { panic("{shortfall}") }
 
   var known = examples.map(name => name.lower_ascii())
   for name in batch.names_so_far() {
     text = name.text.lower_ascii()
+    if user_names and name.text != text.replace(" ", "") { panic("{name.text} isn't a user name") }
     if rules.banned.any(fragment => text.contains(fragment)) { panic("{text} is banned") }
     for other in known {
       if is_within(text, other, distance) { panic("{text} is too near {other}") }
@@ -35,10 +46,11 @@ fn check(list: Str, distance: Size) {
     known.push(text)
   }
 
-  if known.size != 5050 { panic("there are {known.size} names and examples") }
+  if known.size != examples.size + 5000 { panic("there are {known.size} names and examples") }
 }
 
 fn main() {
   check(english, 2)
   check(japanese, 1)
+  check(people, 1, user_names: true)
 }
