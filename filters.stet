@@ -137,6 +137,7 @@ pub fn Filters.admit(
     first_broken(given, missed, @rules, @examples, old @admitted),
     first_broken(person, missed, @rules, @examples, old @people),
   )
+  claim if result is none { missed is none and unicode.nfc(person) == person }
   claim @admitted == if result is none { old @admitted + [given] } else { old @admitted }
   claim @people == if result is none { old @people + [person] } else { old @people }
   claim @rules == old @rules and @examples == old @examples

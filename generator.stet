@@ -99,20 +99,16 @@ pub fn Generator.invent(edit self, wanted: Request, edit rng: Rng) -> Batch fail
   }
 
   claim if succeeds {
-    every name in result.names_so_far() { wanted.is_framing(name.text) }
+    every name in result.names_so_far() { unicode.nfc(name.text) == name.text }
   }
 
-  // The length is the same whether or not the caller joins accents before counting.
+  // Each name is a way of writing a person who fits the request, and who's remembered.
+  spec known = old @filters.people.size
   claim if succeeds {
-    every name in result.names_so_far() {
-      unicode.nfc(name.text) == name.text and wanted.allows_length(@model, name.text.char_count())
-    }
-  }
-
-  claim if succeeds {
-    every name in result.names_so_far() {
-      first_unmet(name.text, name.score, wanted, @model.lessons) is none
-    }
+    @filters.people.size == known + result.names_so_far().size
+      and every at, name in result.names_so_far() {
+        is_name_of(name, @filters.people[known + at], wanted, @model)
+      }
   }
 
   claim (fails :no_room) == not wanted.has_room()
@@ -138,6 +134,14 @@ pub fn Generator.invent(edit self, wanted: Request, edit rng: Rng) -> Batch fail
     missed == first_unmet(tried, (old @model).score(tried), wanted, old @model.lessons)
   }
 
+  claim before Filters.admit(_, tried, _, rewritten) {
+    if wanted.user_names {
+      rewritten is some(text) and text == letters.user_name(tried)
+    } else {
+      rewritten is none
+    }
+  }
+
   // The report is of what happened. `admit` claims that its answer is the first rule that's broken.
   claim if succeeds and result is :short(shortfall) {
     shortfall.attempts == Drafter.draft.calls.size and every filter: Filter {
@@ -149,6 +153,11 @@ pub fn Generator.invent(edit self, wanted: Request, edit rng: Rng) -> Batch fail
   standards = Standards(@model, wanted)
   var names = List<Name>(), rejections = Map<Filter, Int>(), attempts: Size = 0
   while names.size < wanted.count and attempts < wanted.attempt_limit() {
+    invariant @filters.people.size == known + names.size
+    invariant every at, name in names {
+      is_name_of(name, @filters.people[known + at], wanted, @model)
+    }
+
     // Every attempt ends as a name or as one filter's rejection.
     invariant attempts == names.size + rejections.values().sum()
     invariant every filter: Filter {
@@ -163,12 +172,28 @@ pub fn Generator.invent(edit self, wanted: Request, edit rng: Rng) -> Batch fail
     if @filters.admit(person, standards.first_missed(@model, person), user_name) is some(filter) {
       rejections.increment(filter)
     } else {
-      names.push(Name { score: @model.score(person), text: user_name else person })
+      spec drafted = person
+      name = Name { score: @model.score(person), text: user_name else person }
+      prove is_name_of(name, drafted, wanted, @model)
+      names.push(name)
     }
   }
 
   if names.size == wanted.count { return :full(names) }
   :short(Shortfall { names, wanted: wanted.count, attempts, rejections })
+}
+
+// Whether a name is this person's, written as it was asked for, and the person fits the request.
+spec fn is_name_of(name: Name, person: Str, wanted: Request, learned: Model) -> Bool {
+  opaque
+
+  name.text == (if wanted.user_names { letters.user_name(person) } else { person })
+    and identical(name.score, learned.score(person))
+    and wanted.is_framing(person)
+    // The length is the same whether or not the caller joins accents before counting.
+    and unicode.nfc(person) == person
+    and wanted.allows_length(learned, person.char_count())
+    and first_unmet(person, name.score, wanted, learned.lessons) is none
 }
 
 spec fn times_blamed(filter: Filter, calls: [CallOf<Filters.admit>]) -> Int {

@@ -16,12 +16,21 @@ pub fn tidy(name: Str) -> Text { unicode.nfc(trimmed(name)) }
 // A name without its whitespace, and with a small letter for each capital. Either change can let a
 // loose accent join the letter before it, so accents are joined again.
 pub fn user_name(name: Str) -> Text {
-  var unspaced = ""
+  // The unicode package doesn't claim that lowering and joining make no whitespace.
+  tested claim every letter in result.char_list() { not letter.is_space() }
+
+  unicode.nfc(unicode.lower_simple(unspaced(name)))
+}
+
+pub fn unspaced(name: Str) -> Text {
+  claim result.char_list() == name.char_list().filter(letter => not letter.is_space())
+
+  var kept = ""
   for letter in name.chars {
-    if not letter.is_space() { unspaced.push_char(letter) }
+    if not letter.is_space() { kept.push_char(letter) }
   }
 
-  unicode.nfc(unicode.lower_simple(unspaced))
+  kept
 }
 
 // A form that's the same however a text is cased, and however its accents were typed. Folding in

@@ -3,7 +3,7 @@
 import unicode
 import unicode/forms
 import ./bans { is_banned }
-import ./letters { folded, tidy, trimmed }
+import ./letters { folded, tidy, trimmed, unspaced, user_name }
 import ./nearness { edit_distance }
 import ./roster { identity, key }
 
@@ -76,4 +76,14 @@ proof fn merging_brings_nearer(a: [Char], b: [Char], new_a: [Char], new_b: [Char
     merging_brings_nearer(a[..i], b, new_a[..i], new_b)
     merging_brings_nearer(a, b[..j], new_a, new_b[..j])
   }
+}
+
+pub proof fn a_user_name_has_no_capital(name: Str) {
+  claim unicode.lower_simple(user_name(name)) == user_name(name)
+
+  codes = utf8_chars(unspaced(name))
+  unicode.utf8_decodes_to_scalars(unspaced(name))
+  forms.lower_nfc_matches_spec(codes)
+  forms.is_lower_nfc_matches_spec(forms.lower_nfc(codes))
+  unicode.utf8_round_trips_chars(forms.lower_nfc(codes))
 }
