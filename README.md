@@ -50,6 +50,7 @@ All three ignore case, but not accents. `generator.invent(request, edit rng)` ma
 | `length` | `:like_examples` | Or `:exactly(7)` or `:between(5, 9)`. It counts the whole name's Unicode code points, with accents joined to their letters (NFC). |
 | `beginning`, `ending` | `""` | They keep the case that you give them. At least one letter is invented between them. |
 | `max_attempts` | 100 × `count` | For the whole batch. |
+| `user_names` | `false` | See [User names](#user-names). |
 | `words`, `word_length`, `sayable`, `lowest_score` | Off | See [Standards](#standards). |
 
 The last invented letter before an ending is never a space, a hyphen or any other word break, whatever the ending's case. So the ending "Smith" is always attached, as in "HesanSmith", and " Smith" is always a word of its own, as in "Petery Smith".
@@ -108,6 +109,34 @@ A high score doesn't keep out an example with something added, such as "Tiverton
 
 A standard that the examples, the beginning or the ending can never meet isn't an error. The batch comes back empty, and says what rejected its attempts. But `invent` fails with `:bad_words` or `:bad_word_length` if that range holds no number above 0, and with `:bad_lowest_score` if that isn't a number from 0 to 1. It names the first of these, after `:no_room` and before `:out_of_reach`.
 
+## User names
+With `user_names: true`, a batch's names come back as logins, so "Karen Wiles" is "karenwiles". This makes test users that way:
+
+```stet
+import random
+import local/namesmith { Generator, Model, Request }
+
+fn main() {
+  people = Model.learn([
+    "Mary Smith", "Peter Jones", "Helen Hughes", "Sarah Wilson", "Karen Thompson", "Susan Wright",
+    "Anna Lloyd-Evans", "Mark Stone",
+  ])
+  var users = Generator(people), rng = random.new(7)
+
+  wanted = Request { count: 5, words: :exactly(2), word_length: :between(4, 8), sayable: true }
+  match users.invent(Request { ..wanted, user_names: true }, edit rng) {
+    :full(names) => for name in names { Console.print(name.text) }  // susarkwright, sarahsmighus, …
+    :short(shortfall) => Log.line("{shortfall}")
+  }
+}
+```
+
+All whitespace is dropped and each capital becomes its small letter, in your beginning and ending too. Accents, digits, hyphens and everything else stay, and the text is still in NFC. `given()` lists each name as it came back.
+
+The length, the beginning, the ending, the standards and the score go by the *person*, which is the name before it's rewritten. So "karenwiles" has a length of 11 and two words.
+
+A seed gives the same people as it does without user names, with one exception: `Rules` hold for the user name as well as the person. So "New Town" is rejected if you've banned "newt", and "Mar Yann" is rejected once "maryann" has been given out or is taken. That uses an attempt, and the batch can differ from there on.
+
 ## Speed
 On one core, from the demo's fifty English towns:
 
@@ -122,6 +151,8 @@ Learning a million examples takes 4 s. Each call of `invent` first makes a plan,
 
 Standards cost the attempts that they reject: 5,000 sayable towns with a lowest score of 0.25 take three times as long as any 5,000. A sayable batch also starts by reading the examples, which takes a fifth as long as learning them did.
 
+User names take about twice as long, since both forms of each attempt are checked. So do that generator's later batches.
+
 ## What's proved
 These are about calls that return, and rely on the claims of Stet's unicode and random packages. They leave out examples, taken names and fragments that are empty once they're trimmed. To *trim* a name is to drop the whitespace and byte order marks around it, and to trim a fragment is to drop the byte order marks and line ends. To *fold* a text is to put it in the one form that ignores case, and how its accents were typed.
 
@@ -129,11 +160,12 @@ These are about calls that return, and rely on the claims of Stet's unicode and 
 |-|-|
 | Of all the names that a generator gives out, in any batch, none is a copy of an example, a taken name or another of them, or is within the distance of one. That holds as the names are written, once they're trimmed and their accents are joined, and also with case ignored as Unicode does by default. | For edits, case is ignored one letter at a time, so ß isn't ss there. That the Turkish ı and İ count as i is only tested. A trimmed name is proved to have no byte order mark at either end. That trimming drops all the whitespace, and nothing else, is only tested. |
 | No name contains a banned fragment just as you gave it, or once it's trimmed, or once it's trimmed and both are folded. A trimmed fragment has no byte order mark or line end at either end. Texts that Unicode matches apart from case, or from how their accents were typed, are folded alike. | That a fragment in another case is still there when the name around it is folded is only tested. So is that trimming a fragment drops nothing else. |
+| A user name has no capital that has a small letter. The two rows above hold for it as it comes back. It's written from a person who has its score, and the next two rows are about that person. | That it has no whitespace is only tested: the step that drops whitespace is proved, but not that lowering and joining accents bring none back. That everything else stays, and that a seed gives the same people, are only tested too. |
 | Each name has the beginning and the ending, with their accents joined, and a length that was asked for. At least one character stands between them. | That the last of those is no word break before an ending, and that no letter follows a final one, is only tested. That joining accents wouldn't shorten a name is checked on every attempt, by the `:unjoined` filter. The limits of `:like_examples` are proved to be the lengths of examples. That they're the shortest and the longest is only tested. |
 | Each name meets every standard that was set for its batch: its number of words, the length of each word with an invented letter, its clusters, and the score that comes with it. The clusters that it's judged by are just those of the learned examples, in every list with a weight above 0. | Which letters are vowels and consonants, which count as the same apart from case, and which examples have a letter to learn from, are only tested. So is that words are counted at whitespace alone, which is left to the unicode package. |
-| A name that's rejected, by a standard or any other filter, isn't remembered. Only the names that were given out, the examples and the taken names can block a later one. | |
+| A name that's rejected, by a standard or any other filter, isn't remembered. Only the names that were given out, the people behind any user names among them, the examples and the taken names can block a later one. | |
 | `invent` fails with `:no_room` exactly when the length leaves none. Otherwise it fails on a standard exactly when one has no number above 0, or isn't a score from 0 to 1, and names the first. A failure gives out no names. | When it fails with `:out_of_reach` is only tested. |
-| An attempt is rejected exactly when it breaks a rule or misses a standard, and is counted under the first filter whose rule it breaks. | The rules compare folded names, and look for bans in folded pieces of a name. That this keeps different letters apart, as with n and ñ, and finds no fragment that isn't there, is only tested. |
+| An attempt is rejected exactly when it misses a standard, or it or the user name that was asked for breaks a rule. It's counted under the first filter whose rule is broken. | The rules compare folded names, and look for bans in folded pieces of a name. That this keeps different letters apart, as with n and ñ, and finds no fragment that isn't there, is only tested. |
 | No batch makes more attempts than were allowed. A full one has exactly the count. A short one has fewer, used every attempt, and has each filter's true count. It blames the one with the highest, or the first of those that tie. | The wording of its message is only tested. So is that the attempts vary enough for batches to fill. |
 
 The compiler checks that learning and inventing use no clock, file or random numbers but the caller's.
@@ -141,9 +173,9 @@ The compiler checks that learning and inventing use no clock, file or random num
 ## What's only tested
 Besides the right-hand column, that's all of the learning, blending, capitals and scores, that a seed keeps its names from one version to the next, and that nothing panics or runs forever. The indexes and sums that aren't proved safe are checked at run time.
 
-- Generated runs of batches are compared with a plain version of the rules, name by name and count by count. They use blends, standards, byte order marks, line ends, loose accents, ß, Greek's sigmas and Turkish's i's.
+- Generated runs of batches are compared with a plain version of the rules, name by name and count by count. They use blends, standards, user names, byte order marks, line ends, loose accents, ß, Greek's sigmas and Turkish's i's.
 - Bans and copies are tried with every letter that has a case or an accent, in each case and typed each way. Bans are also tried beside a loose accent, and capitals with each of those letters.
 - Every name of six characters from a small alphabet, with every size of beginning and ending, is compared with a plain version of the word length and of what's sayable.
 - The search for near names, the bans and the growing are each compared with a plain version.
 - Drafts from small generated lists are compared with a plain list of every name that the rules on word breaks and final letters allow. A length has to be out of reach exactly when that list is empty.
-- A script measures every pair of 5,000 names.
+- A script measures every pair of 5,000 names, and of 5,000 user names.
