@@ -35,6 +35,8 @@ pub proof fn loose_accents_cost_no_edit(a: Str, b: Str) {
 
   forms.form_matches_spec(:nfd, trimmed(a))
   forms.form_matches_spec(:nfd, trimmed(b))
+
+  // Texts that come apart alike are also joined alike.
   forms.same_form_iff_equivalent(:nfc, trimmed(a), trimmed(b))
   forms.form_matches_spec(:nfc, trimmed(a))
   forms.form_matches_spec(:nfc, trimmed(b))
@@ -78,11 +80,11 @@ proof fn merging_brings_nearer(a: [Char], b: [Char], new_a: [Char], new_b: [Char
   }
 }
 
+// Joining its accents brings no capital back.
 pub proof fn a_user_name_has_no_capital(name: Str) {
   claim unicode.lower_simple(user_name(name)) == user_name(name)
 
   codes = utf8_chars(unspaced(name))
-  unicode.utf8_decodes_to_scalars(unspaced(name))
   forms.lower_nfc_matches_spec(codes)
   forms.is_lower_nfc_matches_spec(forms.lower_nfc(codes))
   unicode.utf8_round_trips_chars(forms.lower_nfc(codes))

@@ -29,8 +29,10 @@ pub fn runs_in(marks: [Bool]) -> List<Run> {
     invariant 0 <= from <= at and (from == 0 or not marks[from - 1])
     invariant every inside in from..at { marks[inside] }
 
-    // It has found just the runs that ended before here.
+    // All that it has found are runs.
     invariant every run in found { is_run(marks, run.from, run.to) }
+
+    // It has found every run that ended before here.
     invariant every run: Run {
       if is_run(marks, run.from, run.to) and run.to < at { found.has(run) }
     }
