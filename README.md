@@ -154,24 +154,33 @@ Standards cost the attempts that they reject: 5,000 sayable towns with a lowest 
 User names take about twice as long, since both forms of each attempt are checked. So do that generator's later batches.
 
 ## What's proved
-These are about calls that return, and rely on the claims of Stet's unicode and random packages. They leave out examples, taken names and fragments that are empty once they're trimmed. To *trim* a name is to drop the whitespace and byte order marks around it, and to trim a fragment is to drop the byte order marks and line ends. To *fold* a text is to put it in the one form that ignores case, and how its accents were typed.
+These hold for every call that returns, and rely on the claims of Stet's unicode and random packages. They leave out blank examples, blank taken names and empty fragments.
 
-| Proved | Where the proof stops |
-|-|-|
-| Of all the names that a generator gives out, in any batch, none is a copy of an example, a taken name or another of them, or is within the distance of one. That holds as the names are written, once they're trimmed and their accents are joined, and also with case ignored as Unicode does by default. | For edits, case is ignored one letter at a time, so ß isn't ss there. That the Turkish ı and İ count as i is only tested. A trimmed name is proved to have no byte order mark at either end. That trimming drops all the whitespace, and nothing else, is only tested. |
-| No name contains a banned fragment just as you gave it, or once it's trimmed, or once it's trimmed and both are folded. A trimmed fragment has no byte order mark or line end at either end. Texts that Unicode matches apart from case, or from how their accents were typed, are folded alike. | That a fragment in another case is still there when the name around it is folded is only tested. So is that trimming a fragment drops nothing else. |
-| A user name has no capital that has a small letter. The two rows above hold for it as it comes back. It's written from a person who has its score, and the next two rows are about that person. | That it has no whitespace is only tested: the step that drops whitespace is proved, but not that lowering and joining accents bring none back. That everything else stays, and that a seed gives the same people, are only tested too. |
-| Each name has the beginning and the ending, with their accents joined, and a length that was asked for. At least one character stands between them. | That the last of those is no word break before an ending, and that no letter follows a final one, is only tested. That joining accents wouldn't shorten a name is checked on every attempt, by the `:unjoined` filter. The limits of `:like_examples` are proved to be the lengths of examples. That they're the shortest and the longest is only tested. |
-| Each name meets every standard that was set for its batch: its number of words, the length of each word with an invented letter, its clusters, and the score that comes with it. The clusters that it's judged by are just those of the learned examples, in every list with a weight above 0. | Which letters are vowels and consonants, which count as the same apart from case, and which examples have a letter to learn from, are only tested. So is that words are counted at whitespace alone, which is left to the unicode package. |
-| A name that's rejected, by a standard or any other filter, isn't remembered. Only the names that were given out, the people behind any user names among them, the examples and the taken names can block a later one. | |
-| `invent` fails with `:no_room` exactly when the length leaves none. Otherwise it fails on a standard exactly when one has no number above 0, or isn't a score from 0 to 1, and names the first. A failure gives out no names. | When it fails with `:out_of_reach` is only tested. |
-| An attempt is rejected exactly when it misses a standard, or it or the user name that was asked for breaks a rule. It's counted under the first filter whose rule is broken. | The rules compare folded names, and look for bans in folded pieces of a name. That this keeps different letters apart, as with n and ñ, and finds no fragment that isn't there, is only tested. |
-| No batch makes more attempts than were allowed. A full one has exactly the count. A short one has fewer, used every attempt, and has each filter's true count. It blames the one with the highest, or the first of those that tie. | The wording of its message is only tested. So is that the attempts vary enough for batches to fill. |
-
-The compiler checks that learning and inventing use no clock, file or random numbers but the caller's.
+- **No copies.** No name is a copy of an example, a taken name or an earlier name from the same generator, or is within the distance of one. A different case, or another way of typing an accent, doesn't hide one. But for the distance, ß is one letter and not ss.
+- **No banned fragments.** No name contains one as you wrote it, even across its beginning or ending. That it's also caught in another case, or with its accents typed another way, is only tested.
+- **The shape that you asked for.** Each name has your beginning, your ending, at least one character between them, and a length that you allowed. For `:like_examples`, that the limits come from the shortest and the longest example is only tested. That joining its accents wouldn't change a name is checked on every attempt.
+- **Your standards.** Each name meets every standard that you set for its batch. A sayable name is judged by the clusters of the learned examples, and no others.
+- **User names.** A user name has no capital that has a small letter. Its person has the shape, the standards and the score. The rules on copies and bans hold for it as it comes back. But your examples, taken names and fragments keep their spaces, so at distance 0 the example "Mary Ann Smith" doesn't rule out "maryannsmith".
+- **No needless rejections.** An attempt is rejected exactly when it misses a standard or breaks a rule, either as a person or as the user name that you asked for. It's counted under the first such filter, and never blocks a later name.
+- **True reports.** No batch makes more attempts than you allowed. A full one has exactly the count. A short one has fewer, used every attempt, and has each filter's true count. It blames the filter with the highest, or the first of those that tie.
+- **Errors.** `invent` fails with `:no_room` exactly when the length leaves none. Otherwise it fails on a standard exactly when a range has no number above 0, or the lowest score isn't from 0 to 1, and it names the first. A failure gives out no names.
 
 ## What's only tested
-Besides the right-hand column, that's all of the learning, blending, capitals and scores, that a seed keeps its names from one version to the next, and that nothing panics or runs forever. The indexes and sums that aren't proved safe are checked at run time.
+The proofs take these steps on trust:
+
+- Trimming drops all the whitespace around a name. It drops nothing else but byte order marks, and from a fragment only those and line ends.
+- Ignoring case counts the Turkish ı and İ as i, keeps different letters such as n and ñ apart, and finds no fragment that isn't there.
+- The right letters count as vowels, as consonants, and as something to learn from. Words are split at whitespace alone.
+
+These aren't proved either:
+
+- A user name has no whitespace, and keeps everything else but its capitals. A seed gives the same people with and without user names, apart from the exception under [User names](#user-names).
+- No word break is invented just before an ending, and no letter follows an invented final letter. In a user name one can, once a space is dropped.
+- When `invent` fails with `:out_of_reach`, that attempts vary enough for a batch to fill, and the wording of messages.
+- All of the learning, blending, capitals and scores, and that a seed keeps its names from one version to the next.
+- That nothing panics or runs forever. The indexes and sums that aren't proved safe are checked at run time, and a huge example with a huge distance does run out of stack.
+
+The main tests are these:
 
 - Generated runs of batches are compared with a plain version of the rules, name by name and count by count. They use blends, standards, user names, byte order marks, line ends, loose accents, ß, Greek's sigmas and Turkish's i's.
 - Bans and copies are tried with every letter that has a case or an accent, in each case and typed each way. Bans are also tried beside a loose accent, and capitals with each of those letters.
