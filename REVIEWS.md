@@ -24,3 +24,39 @@ Each follows from a rule in README.md or NOTES.md, but could hurt a user. The wo
 6. **Invisible characters can hide a copy or a banned fragment.** Wrap the towns' "Bradford" in U+202A and U+202C, as pasting can, and move it last. 5,000 names then include one that looks just like the example "Bedford". Or add "Oxford" and "Wessex" to the towns, with a soft hyphen after "Ox" and "Wes", and ban "oxford". The 66th name reads "Bedfoxford".
 7. **A user name can have a final letter in its middle,** as in "άγιοςνιος". NOTES.md allows it, but README.md's rule on final letters names no such exception.
 8. **Two smaller gaps are just as NOTES.md says.** With the example "GIESSEN", "Gießer" can be given out at distance 1. An example of a million letters, with a distance of a million, panics for lack of stack.
+
+## 2027-01-06, at a93ab7b
+**Two bugs found.** Both need examples of which some, but not all, are in capitals.
+
+This review looked at the learning, capitals, scores and growing, since the last one looked mostly at the filters. The people and the towns are as above. The seed is 7, and other settings are the defaults.
+
+### Bugs
+1. **One Greek example in capitals gives names that end in σ.**
+   - Input: learn Αθήνα, Βόλος, Πάτρα, Λάρισα, Χανιά, Καβάλα, Τρίπολη, Κοζάνη and ΡΟΔΟΣ, and ask for 200 names.
+   - Right answer: no name ends in σ. Greek ends a word with ς, and no example ends in a small σ. The ticket on broken joins called the opposite mistake, "Βόλοςρα", one that no reader would accept.
+   - What it did: the batch is full, and 30 of its names end in σ, such as the 4th, "Αθήνισ", and the 27th, "Αθίποσ". With the last example written "Ρόδος", none does.
+   - Scores show it too. From the first eight towns alone, "Βόλος" and "βόλος" score 0.61, but "ΒΌΛΟΣ" scores 0.014. They should be equal, as "Ashford" and "ASHFORD" are, and as the test "a score ignores case…" in model.tests says.
+2. **One long example in capitals can put every name in capitals.**
+   - Input: learn Nike, Sony, Dell and MERCEDES-BENZ, and ask for 50 names.
+   - Right answer: "Nercel", "Dedes-Benz", "Dedell" and so on. NOTES.md says that invented letters are capitals "where most of the examples have them", and only one of these four has a capital inside a word.
+   - What it did: all 50 are in capitals, starting "NERCEL", "DEDES-BENZ" and "DEDELL". With BMW as the fourth example instead, none is.
+   - The lighter list of a blend can win too. Blend Ann, Bob, Eve, Tom, Mary, John, Kate, Paul, Lucy and Mark at weight 3 with the towns in capitals at weight 2, and all of 500 names are in capitals.
+
+### What I tried
+All of it went through a separate program that imports the package.
+
+- Capitals in mixed lists and blends, and blend shares with a list of one name, other orders, a length, a beginning or an ending.
+- 3,000 random small lists with spaces, tabs, dashes, apostrophes and final letters, at orders from 1 to 9. None of their 33,912 names broke a rule on joins, marks or final letters, and nothing panicked. A development build gave the same names and scores for the first 300 lists.
+- Each of Unicode 14's 144,762 characters in a user name's beginning, against Python's lowering and NFC. None differed.
+- How often each name is drawn in 40,000 attempts, against its score. They agree at orders 1 and 2. At 3 and 5 they differ, but no rule says that they agree.
+- Orders up to 2^62, 100,000 examples at order 10 (4 s and 755 MB with no real limit on the length), 100,000 bans (1 s), 100,000 taken names (7 s), and 5,000 names with a 92-letter beginning at distance 3 (30 s).
+- Lists of codes, e-mail addresses, emoji and names with brackets, a list repeated 1,000 times, and a file that wasn't split into lines.
+
+### For the owner to decide
+None breaks a rule as NOTES.md words it, but each could hurt a user. The worst is first.
+
+1. **With an ending, an example can come back whole.** 500 user names from the people, with the ending "@example.com", include "karenthompson@example.com" and "helenhughes@example.com". With " Jr", the 10th person is "Sarah Wilson Jr". Banning the examples kept both addresses out, but README.md only suggests that under Standards. Should the invented part be compared with the examples too?
+2. **One example with a space decides what follows any beginning that ends in one.** Add "St Ives" to the towns, and ask for 200 names beginning "New ". 160 begin "New I", where 5 do without it.
+3. **A beginning or an ending can all but remove a list from a blend.** Blend the first eight Greek towns above with the people, at equal weights. With the beginning "Dr ", 2% of the attempts have a Greek letter, and with the ending " Jr", 7%. README.md says that the share goes by the weight, and names no exception.
+4. **A ban misses another kind of space or apostrophe.** Write the people with no-break spaces, as pasting can, and ban "mary s". 23 of 500 names read as if they had it, such as "Mary Smilen". Or learn O’Neil, O’Brien, O’Connor, Murphy, Kelly and Walsh, and ban "o'neil". The 32nd name is "O’Neilsy".
+5. **Japanese's middle dot can split off an ending.** Learn ジョン・スミス, メアリー・ジョーンズ, ピーター・ライト, サラ・ウィルソン and カレン・トンプソン, and ask for 100 names ending "スミス". 50 have "・" just before it. A reader sees a word break there, but NOTES.md counts only dashes and whitespace.
