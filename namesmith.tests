@@ -1,4 +1,6 @@
+import codec
 import random
+import sha256
 import unicode
 import ./helpers { plain_distance, towns }
 
@@ -698,4 +700,22 @@ test "an accent that only joins a small letter costs no person, and is joined" {
   expect usual.size == 20
   expect texts(user_batch(request))
     == usual.map(name => name.replace("J\u{30c}", "\u{1f0}").replace(" ", "").lower_ascii())
+}
+
+test "an example's own user name isn't given out" {
+  batch =
+    user_batch(Request { count: 3 }, ["Mary Ann Smith", "Maryann Jones"], Rules { distance: 0 })
+  expect texts(batch) == ["maryannanes", "maryaryanns", "maryaryannes"]
+}
+
+// Pins a list of names that's too long to write out.
+fn digest(names: [Text]) -> Text { codec.hex(sha256.sha256(names.join("\n"))).first_bytes(16) }
+
+test "no user name is near an example's, and the names before the first that would be are kept" {
+  logins = texts(user_batch(Request { count: 5000 }))
+  expect logins.size == 5000 and not logins.has("peterjonhes")
+  expect digest(logins[..1280]) == "91cd25ebf23df296" and logins[1280] == "hesanwright"
+  for person in people {
+    expect logins.all(login => distance_between(login, person.replace(" ", "")) > 1)
+  }
 }
