@@ -31,7 +31,7 @@ pub data Rules {
   taken: List<Text> = [],
 }
 
-spec fn are_apart(a: Str, b: Str, distance: Int) -> Bool {
+pub spec fn are_apart(a: Str, b: Str, distance: Int) -> Bool {
   not is_copy(a, b) and not is_near(a, b, distance)
 }
 

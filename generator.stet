@@ -1,10 +1,11 @@
 // Invents names in batches.
 import random { Rng }
 import unicode
-import ./filters { Filter, Filters, Rules }
+import ./filters { Filter, Filters, Rules, are_apart }
 import ./letters { trimmed }
 import ./model { Model }
 import ./request { Drafter, Request, RequestError }
+import ./roster { without_blanks }
 import ./standards { Standards, first_unmet }
 
 // `score` is what `Model.score` gives the text, or for a user name, the name before it was
@@ -100,6 +101,15 @@ pub fn Generator.invent(edit self, wanted: Request, edit rng: Rng) -> Batch fail
 
   claim if succeeds {
     every name in result.names_so_far() { unicode.nfc(name.text) == name.text }
+  }
+
+  // No user name could be taken for the login of someone among the examples.
+  claim if succeeds and wanted.user_names {
+    every name in result.names_so_far() {
+      every login in without_blanks(@model.examples.map(letters.user_name)) {
+        are_apart(login, name.text, @filters.rules.distance)
+      }
+    }
   }
 
   // Each name is a way of writing a person who fits the request, and who's remembered.

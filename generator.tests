@@ -277,6 +277,7 @@ fn compare_batches(
     lists.map(((words, weight)) => Style { names: all_spelled(words), weight: F64(weight) })
   styles.push(Style { names: ["Sı", "ıé", "Eß"] })
   examples = styles.flat_map(style => style.names).filter(name => plain_trimmed(name) != "")
+  logins = examples.map(name => plain_user_name(name))
   taught = styles.filter(style => style.weight > 0.0).flat_map(style => style.names)
   example_lengths = taught
     .filter(name => name.chars.any(letter => letter is not ' ' | '\u{301}' | '\r' | '\u{feff}'))
@@ -332,9 +333,10 @@ fn compare_batches(
       name = drafter.draft(learned, edit same_rng)
       missed = plain_missed(name, learned.score(name), wanted, taught)
       text = if wanted.user_names { plain_user_name(name) } else { name }
+      originals = if wanted.user_names { examples + logins } else { examples }
       broken = [
         plain_blame(name, missed, rules, examples, people + kept),
-        plain_blame(text, none, rules, examples, earlier),
+        plain_blame(text, none, rules, originals, earlier),
       ]
 
       if Filter.all.first_where(each => broken.has(each)) is some(filter) {

@@ -35,6 +35,8 @@ fn check(list: Str, distance: Size, user_names: Bool = false) {
   if batch is :short(shortfall) { panic("{shortfall}") }
 
   var known = examples.map(name => name.lower_ascii())
+  if user_names { known += known.map(name => name.replace(" ", "")) }
+  originals = known.size
   for name in batch.names_so_far() {
     text = name.text.lower_ascii()
     if user_names and name.text != text.replace(" ", "") { panic("{name.text} isn't a user name") }
@@ -46,7 +48,7 @@ fn check(list: Str, distance: Size, user_names: Bool = false) {
     known.push(text)
   }
 
-  if known.size != examples.size + 5000 { panic("there are {known.size} names and examples") }
+  if known.size != originals + 5000 { panic("there are {known.size} names and examples") }
 }
 
 fn main() {
