@@ -1,8 +1,7 @@
 # Notes
 
 ## Open questions
-- **Should a seed give the same people even where a user name would break rule 1, 2 or 3?** Taken as no, since those rules must always hold. "New Town" passes a ban on "newt", but "newtown" doesn't, and "Mary Ann" and "Mar Yann" would be one login. Such a person is rejected, under the filter that the user name broke, and the batch can differ from there on. A user name that was given out also blocks a later name that's near it, however that's written.
-- **Should a user name's accents be joined?** Taken as yes, since every name's text is in NFC. It only matters where rewriting lets Unicode join or reorder a loose accent: "J̌" is two code points, but its small letter "ǰ" is one. The alternative is to leave the accent loose, which looks the same.
+None.
 
 ## Rules that must always hold
 1. I never get one of my examples back, or a name within my edit distance of one, even if the example came with a byte order mark.
@@ -16,6 +15,7 @@
 9. Every name in a batch meets every standard that I set for it. For a user name, this goes by the name before it's rewritten.
 10. A name that a standard turned away never blocks a later one.
 11. A user name has no whitespace, and no capital that has a small letter.
+12. No user name is an example's own user name, or within my edit distance of one.
 
 ## Other rules
 - Every filter ignores case, and how an accented letter was typed, so "ASHFORD" is a copy of "Ashford". Accents themselves count, so banning "ano" doesn't ban "año".
@@ -50,6 +50,9 @@
 - If a cluster crosses both joins, and its invented part is two letters or more, its second chance takes an example that has that part with no vowel on either side, as "St Ives" has "st".
 - A name that would be rejected as unjoined is judged by the standards first, with its accents joined. As many letters at each end count as mine as my beginning and ending have.
 - A standard that makes no sense is an error even if the count is 0.
+- The rules on copies and bans outrank a seed's giving the same people. A person whose user name breaks one is rejected, under the filter that the user name broke.
+- A user name that was given out blocks a later name that's near it, however that's written. An example's own user name only blocks user names.
+- A user name's accents are joined once it's rewritten, so "J̌", which is two code points, becomes the one letter "ǰ".
 - A person who was given out as a user name still blocks later names, as if written in the usual way.
 - If a person and their user name break different rules, the first filter of the two gets the blame.
 - In a user name, Σ is always σ, and both I and İ are i. A final letter stays as it is, though a letter may follow it once the space is dropped.

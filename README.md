@@ -135,7 +135,9 @@ All whitespace is dropped and each capital becomes its small letter, in your beg
 
 The length, the beginning, the ending, the standards and the score go by the *person*, which is the name before it's rewritten. So "karenwiles" has a length of 11 and two words.
 
-A seed gives the same people as it does without user names, with one exception: `Rules` hold for the user name as well as the person. So "New Town" is rejected if you've banned "newt", and "Mar Yann" is rejected once "maryann" has been given out or is taken. That uses an attempt, and the batch can differ from there on.
+A user name also keeps your distance from every example's own user name, so you never get a real person's login. With the example "Mary Ann Smith", "maryannsmith" is rejected as `:example`, and "maryannsmyth" as `:near_example`. Taken names keep their spaces, so list the logins themselves in `taken`.
+
+A seed gives the same people as it does without user names, with one exception: `Rules` hold for the user name as well as the person. So "New Town" is rejected if you've banned "newt", and "Mar Yann" is rejected once "maryann" has been given out, is taken or is an example's user name. That uses an attempt, and the batch can differ from there on.
 
 ## Speed
 On one core, from the demo's fifty English towns:
@@ -160,7 +162,7 @@ These hold for every call that returns, and rely on the claims of Stet's unicode
 - **No banned fragments.** No name contains one as you wrote it, even across its beginning or ending. That it's also caught in another case, or with its accents typed another way, is only tested.
 - **The shape that you asked for.** Each name has your beginning, your ending, at least one character between them, and a length that you allowed. For `:like_examples`, that the limits come from the shortest and the longest example is only tested. That joining its accents wouldn't change a name is checked on every attempt.
 - **Your standards.** Each name meets every standard that you set for its batch. A sayable name is judged by the clusters of the learned examples, and no others.
-- **User names.** A user name has no capital that has a small letter. Its person has the shape, the standards and the score. The rules on copies and bans hold for it as it comes back. But your examples, taken names and fragments keep their spaces, so at distance 0 the example "Mary Ann Smith" doesn't rule out "maryannsmith".
+- **User names.** A user name has no capital that has a small letter. Its person has the shape, the standards and the score. The rules on copies and bans hold for it as it comes back. It's no copy of an example's own user name either, and isn't within the distance of one. But taken names and fragments keep their spaces, so at distance 0 the taken name "Mary Ann Smith" doesn't rule out "maryannsmith".
 - **No needless rejections.** An attempt is rejected exactly when it misses a standard or breaks a rule, either as a person or as the user name that you asked for. It's counted under the first such filter, and never blocks a later name.
 - **True reports.** No batch makes more attempts than you allowed. A full one has exactly the count. A short one has fewer, used every attempt, and has each filter's true count. It blames the filter with the highest, or the first of those that tie.
 - **Errors.** `invent` fails with `:no_room` exactly when the length leaves none. Otherwise it fails on a standard exactly when a range has no number above 0, or the lowest score isn't from 0 to 1, and it names the first. A failure gives out no names.

@@ -58,6 +58,8 @@ pub spec fn first_broken(
   none
 }
 
+spec fn with_logins(examples: [Text]) -> [Text] { examples + examples.map(letters.user_name) }
+
 pub type Filters {
   pub readonly rules: Rules,
   bans: Bans,
@@ -71,6 +73,9 @@ pub type Filters {
 
   // Until the first user name, it would only repeat `earlier_roster`, and so it's none.
   people_roster: Roster?,
+
+  // The examples and their own user names. Only a user name needs it, so it's none until the first.
+  login_roster: Roster?,
 }
   claim @bans.is_for(@rules.banned)
   claim @example_roster.names == without_blanks(@examples)
@@ -80,6 +85,8 @@ pub type Filters {
   } else {
     @people == @admitted
   }
+
+  claim if @login_roster is some(kept) { kept.names == without_blanks(with_logins(@examples)) }
 
   // What holds of all the names that were ever admitted.
   claim every name in @admitted { unicode.nfc(name) == name }
@@ -117,6 +124,7 @@ pub fn Filters.new(examples: [Text], take rules: Rules) -> Filters {
     admitted: [],
     people: proof_only([]),
     people_roster: none,
+    login_roster: none,
   }
 }
 
@@ -124,8 +132,9 @@ pub fn Filters.new(examples: [Text], take rules: Rules) -> Filters {
 // `missed` is the first of its batch's standards that it misses.
 //
 // A user name has to pass twice. It's judged as it will come back, since "New Town" hides a
-// fragment or a copy that "newtown" doesn't. And its person is judged among the earlier people, so
-// that a seed gives the same ones however they're written.
+// fragment or a copy that "newtown" doesn't. There the examples' own user names count as examples.
+// And its person is judged among the earlier people, so that a seed gives the same ones however
+// they're written.
 pub fn Filters.admit(
   edit self,
   person: Str,
@@ -133,8 +142,9 @@ pub fn Filters.admit(
   user_name: Str? = none,
 ) -> Filter? {
   spec given = user_name else person
+  spec originals = if user_name is none { old @examples } else { with_logins(old @examples) }
   claim result == first_of(
-    first_broken(given, missed, @rules, @examples, old @admitted),
+    first_broken(given, missed, @rules, originals, old @admitted),
     first_broken(person, missed, @rules, @examples, old @people),
   )
   claim if result is none { missed is none and unicode.nfc(person) == person }
@@ -143,10 +153,23 @@ pub fn Filters.admit(
   claim @rules == old @rules and @examples == old @examples
 
   if user_name is not none and @people_roster is none { @people_roster = @earlier_roster }
+  if user_name is not none and @login_roster is none {
+    var logins = @example_roster
+    logins.add_lines(@examples.map(letters.user_name))
+    @login_roster = logins
+  }
 
   name = user_name else person
-  var verdict = @judge(name, missed, @earlier_roster)
-  if @people_roster is some(people) { verdict = first_of(verdict, @judge(person, missed, people)) }
+  var verdict = if user_name is not none and @login_roster is some(logins) {
+    @judge(name, missed, logins, @earlier_roster)
+  } else {
+    @judge(name, missed, @example_roster, @earlier_roster)
+  }
+
+  if @people_roster is some(people) {
+    verdict = first_of(verdict, @judge(person, missed, @example_roster, people))
+  }
+
   if verdict is not none { return verdict }
 
   @earlier_roster.add(name)
@@ -156,14 +179,14 @@ pub fn Filters.admit(
   none
 }
 
-fn Filters.judge(self, name: Str, missed: Filter?, earlier: Roster) -> Filter? {
+fn Filters.judge(self, name: Str, missed: Filter?, examples: Roster, earlier: Roster) -> Filter? {
   if @bans.forbids(name) { return :banned }
   if missed is not none { return missed }
 
   identity = roster.identity(name)
   word = roster.key(name)
-  if @example_roster.has_identity(identity) { return :example }
-  if @example_roster.has_key_near(word, @rules.distance) { return :near_example }
+  if examples.has_identity(identity) { return :example }
+  if examples.has_key_near(word, @rules.distance) { return :near_example }
   if earlier.has_identity(identity) { return :repeat }
   if earlier.has_key_near(word, @rules.distance) { return :near_earlier }
 

@@ -124,9 +124,15 @@ test "names block each other whichever way each is written" {
 }
 
 test "a user name isn't blocked by one that was never given out" {
-  var filters = Filters(["Jo Anna"], Rules { distance: 0 })
+  var filters = Filters([], Rules { distance: 0, taken: ["Jo Anna"] })
   expect filters.admit("Mary Ann") is none
   expect filters.admit_user("Mar Yann") is none and filters.admit_user("Joan Na") is none
+}
+
+test "an example's own user name counts as an example, but only against a user name" {
+  var filters = Filters(["\u{feff}Jo An\tNa", " "], Rules {})
+  expect filters.admit_user("Joan Na") == :example and filters.admit_user("Joana") == :near_example
+  expect filters.admit_user("A") is none and filters.admit("Joanna") is none
 }
 
 test "the first filter that rejects either a person or their user name gets the blame" {

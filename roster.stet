@@ -36,16 +36,21 @@ pub type Roster { pub readonly names: ProofOnly<List<Text>>, identities: Set<Tex
     any name in @names { key(name) == word }
   }
 
-// A blank line isn't a name, and would rule out all the shortest ones.
 pub fn Roster.new(lines: [Text]) -> Roster {
   claim result.names == without_blanks(lines)
 
   var roster = Roster { names: proof_only([]), identities: Set(), words: Words() }
-  for line in lines {
-    if not trimmed(line).is_empty() { roster.add(line) }
-  }
-
+  roster.add_lines(lines)
   roster
+}
+
+// A blank line isn't a name, and would rule out all the shortest ones.
+pub fn Roster.add_lines(edit self, lines: [Text]) {
+  claim @names == old @names + without_blanks(lines)
+
+  for line in lines {
+    if not trimmed(line).is_empty() { @add(line) }
+  }
 }
 
 pub spec fn without_blanks(lines: [Text]) -> [Text] {
