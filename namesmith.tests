@@ -719,3 +719,39 @@ test "no user name is near an example's, and the names before the first that wou
     expect logins.all(login => distance_between(login, person.replace(" ", "")) > 1)
   }
 }
+
+const irish: List<Text> = ["O’Neil", "O’Brien", "O’Connor", "Murphy", "Kelly", "Walsh"]
+
+test "a ban finds its fragment with another apostrophe, space or hyphen" {
+  pasted_people = people.map(name => name.replace(" ", "\u{a0}"))
+  (examples, count, typed, pasted) = each(
+    (irish, 200, "o'neil", "o’neil"),
+    (pasted_people, 500, "mary s", "mary\u{a0}s"),
+    (people, 500, "d\u{2011}e", "d-e"),
+  )
+
+  names = texts(batch_of(Request { count }, Rules { banned: [typed] }, examples, seed: 7))
+    .map(name => name.lower_ascii())
+  expect names.size == count
+  expect not names.any(name => name.contains(typed) or name.contains(pasted))
+}
+
+test "an example isn't copied with another apostrophe" {
+  request = Request { count: 500, beginning: "O'" }
+  names = texts(batch_of(request, Rules { distance: 0 }, irish, seed: 7))
+  expect names.size == 500 and names.all(name => name.starts_with("O'"))
+  expect not names.any(name => ["o'neil", "o'brien", "o'connor"].has(name.lower_ascii()))
+}
+
+test "another apostrophe doesn't take a name further from one that's taken" {
+  expect texts(batch_of(Request { count: 32 }, examples: irish, seed: 7)).has("O’Neilsy")
+
+  names = texts(batch_of(Request { count: 200 }, Rules { taken: ["O'Neilsey"] }, irish, seed: 7))
+  expect names.size == 200 and not names.has("O’Neilsy")
+}
+
+test "the space that ends a ban still counts" {
+  rules = Rules { banned: [each("", "hex ", "hex\t")] }
+  expect texts(batch_of(Request { count: 5 }, rules, english_towns(), seed: 7))
+    == ["Citharter", "Barlbord", "Abanrich", "Aylkenhex", "Hexhard"]
+}
