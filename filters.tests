@@ -141,3 +141,68 @@ test "the first filter that rejects either a person or their user name gets the 
   expect filters.admit_user("Ash Ford", :word_count) == :word_count
   expect filters.admit_user("Ash Ford") == :example and filters.admit_user("St Ives") == :example
 }
+
+// The ways to write an apostrophe, a hyphen and a space.
+const kinds_of_mark: List<Text> = [
+  "'‘’",
+  "-\u{2010}\u{2011}",
+  " \t\n\u{b}\u{c}\r\u{85}\u{a0}\u{1680}\u{2000}\u{2001}\u{2002}\u{2003}\u{2004}\u{2005}\u{2006}"
+    + "\u{2007}\u{2008}\u{2009}\u{200a}\u{2028}\u{2029}\u{202f}\u{205f}\u{3000}",
+]
+
+test "each way to write a mark is one letter with the rest of its kind, and with nothing else" {
+  marks = each(kinds_of_mark)
+  for mark in marks.chars {
+    var filters = Filters(["a{mark}b"], Rules { distance: 0, banned: ["c{mark}d"] })
+    for other in (kinds_of_mark.join("") + "`ʼ′‛\"_–—−\u{ad}\u{200b}\u{feff}").chars {
+      is_alike = marks.chars.has(other)
+      expect (filters.admit("A{other}b") == :example) == is_alike
+      expect (filters.admit("C{other}d") == :banned) == is_alike
+      expect (verdict_on("A{other}c", "a{mark}b") == :near_example) == is_alike
+    }
+  }
+}
+
+// A kind of mark and a way to write it, or else one of three letters.
+type Piece { kind: Kind, way: u8 }
+type Kind = Int where 0 <= it < 6
+type Word = List<Piece> where it.size <= 3
+type Words = List<Word> where it.size <= 4
+type Distance = Int where 0 <= it <= 2
+
+fn written(piece: Piece, is_swapped: Bool) -> Char {
+  ways = (kinds_of_mark + ["a", "ß", "\u{301}"])[piece.kind].char_list()
+  ways[if is_swapped { Int(piece.way) % ways.size } else { 0 }]
+}
+
+// Each word has a letter at both ends, since what's dropped from there isn't alike for all marks.
+fn all_written(words: [Word], is_swapped: Bool) -> List<Text> {
+  words.map(word => "x{word.map(piece => "{written(piece, is_swapped)}").join("")}x")
+}
+
+test "swapping marks for others of their kind changes no verdict" (
+  examples: Words,
+  banned: Words,
+  taken: Words,
+  names: List<(Word, Bool)>,
+  distance: Distance,
+) {
+  var verdicts = List<List<Filter?>>()
+  for is_swapped in [false, true] {
+    rules = Rules {
+      distance,
+      banned: all_written(banned, is_swapped),
+      taken: all_written(taken, is_swapped),
+    }
+
+    var filters = Filters(all_written(examples, is_swapped), rules), found = List<Filter?>()
+    for (word, is_user) in names {
+      name = unicode.nfc(all_written([word], is_swapped)[0])
+      found.push(if is_user { filters.admit_user(name) } else { filters.admit(name) })
+    }
+
+    verdicts.push(found)
+  }
+
+  expect verdicts[0] == verdicts[1]
+}

@@ -27,6 +27,7 @@ table plain_small(letter: Char) -> Char {
   'I' or 'İ' or 'ı' => 'i'
   'Í'               => 'í'
   'Σ' or 'ς'        => 'σ'
+  '\r'              => ' '
   else              => letter
 }
 

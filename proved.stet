@@ -51,6 +51,20 @@ pub proof fn case_costs_no_edit(a: Str, b: Str) {
   merging_brings_nearer(first.map(unicode.fold_char), second.map(unicode.fold_char), key(a), key(b))
 }
 
+spec fn are_alike(a: Char, b: Char) -> Bool {
+  a == b
+    or (a.is_space() and b.is_space())
+    or (a is '\'' | '‘' | '’' and b is '\'' | '‘' | '’')
+    or (a is '-' | '\u{2010}' | '\u{2011}' and b is '-' | '\u{2010}' | '\u{2011}')
+}
+
+pub proof fn swapping_marks_costs_no_edit(a: Str, b: Str) {
+  spec first = unicode.nfc(trimmed(a)).char_list()
+  spec second = unicode.nfc(trimmed(b)).char_list()
+  require first.size == second.size and every at in 0..first.size { are_alike(first[at], second[at]) }
+  claim key(a) == key(b)
+}
+
 // So names whose keys are far apart are also far apart as they're written.
 pub proof fn folding_adds_no_edit(a: Str, b: Str) {
   spec first = unicode.nfc(trimmed(a)).char_list()
