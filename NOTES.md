@@ -16,10 +16,12 @@ None.
 10. A name that a standard turned away never blocks a later one.
 11. A user name has no whitespace, and no capital that has a small letter.
 12. No user name is an example's own user name, or within my edit distance of one.
+13. Swapping one apostrophe (', ‘ or ’), hyphen (-, U+2010 or U+2011) or whitespace character for another of its kind never hides a banned fragment, a copy or a near copy.
 
 ## Other rules
 - Every filter ignores case, and how an accented letter was typed, so "ASHFORD" is a copy of "Ashford". Accents themselves count, so banning "ano" doesn't ban "año".
 - The Turkish ı and İ are the same letter as i, since the package isn't told the language. So banning "ır" bans "Irmak", and also "Mira".
+- Marks of one kind are only merged for bans, copies and edits, and after the ends are trimmed. So the ban "hex\t" is the ban "hex ", but "hex\n" is "hex". Learning, capitals and scores keep them apart.
 - A ban doesn't reach across a space or a hyphen. Banning "newt" allows "New Town", except as a user name.
 - Swapping two letters is two edits.
 - A beginning and an ending never share letters.

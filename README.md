@@ -42,7 +42,9 @@ Learning fails with `:no_examples`, or with `:bad_weight` for a weight that's ne
 | `banned` | `[]` | Fragments that no name may contain, even across its beginning or ending. Byte order marks, carriage returns and line feeds at either end of one are dropped, but its spaces count. |
 | `taken` | `[]` | Names to treat as earlier results, such as the last run's `given()`. |
 
-All three ignore case, but not accents. `generator.invent(request, edit rng)` makes a batch.
+All three ignore case, but not accents. They take the apostrophes ', ‘ and ’ for one letter, and likewise the hyphens -, U+2010 and U+2011, and all whitespace characters. So banning "o'neil" bans "O’Neilsy". Names are still written with the characters that you gave.
+
+`generator.invent(request, edit rng)` makes a batch.
 
 | In `Request` | Default | Meaning |
 |-|-|-|
@@ -158,8 +160,8 @@ User names take about twice as long, since both forms of each attempt are checke
 ## What's proved
 These hold for every call that returns, and rely on the claims of Stet's unicode and random packages. They leave out blank examples, blank taken names and empty fragments.
 
-- **No copies.** No name is a copy of an example, a taken name or an earlier name from the same generator, or is within the distance of one. A different case, or another way of typing an accent, doesn't hide one. But for the distance, ß is one letter and not ss.
-- **No banned fragments.** No name contains one as you wrote it, even across its beginning or ending. That it's also caught in another case, or with its accents typed another way, is only tested.
+- **No copies.** No name is a copy of an example, a taken name or an earlier name from the same generator, or is within the distance of one. A different case, or another way of typing an accent, doesn't hide one. But for the distance, ß is one letter and not ss. Another apostrophe, hyphen or space of the same kind costs no edit.
+- **No banned fragments.** No name contains one as you wrote it, even across its beginning or ending. That it's also caught in another case, or with its accents, apostrophes, hyphens or spaces typed another way, is only tested.
 - **The shape that you asked for.** Each name has your beginning, your ending, at least one character between them, and a length that you allowed. For `:like_examples`, that the limits come from the shortest and the longest example is only tested. That joining its accents wouldn't change a name is checked on every attempt.
 - **Your standards.** Each name meets every standard that you set for its batch. A sayable name is judged by the clusters of the learned examples, and no others.
 - **User names.** A user name has no capital that has a small letter. Its person has the shape, the standards and the score. The rules on copies and bans hold for it as it comes back. It's no copy of an example's own user name either, and isn't within the distance of one. But taken names and fragments keep their spaces, so at distance 0 the taken name "Mary Ann Smith" doesn't rule out "maryannsmith".
@@ -186,6 +188,7 @@ The main tests are these:
 
 - Generated runs of batches are compared with a plain version of the rules, name by name and count by count. They use blends, standards, user names, byte order marks, line ends, loose accents, ß, Greek's sigmas and Turkish's i's.
 - Bans and copies are tried with every letter that has a case or an accent, in each case and typed each way. Bans are also tried beside a loose accent, and capitals with each of those letters.
+- Bans, copies and near copies are tried with every pair of apostrophes, hyphens and whitespace characters. Generated runs get the same verdicts with those swapped.
 - Every name of six characters from a small alphabet, with every size of beginning and ending, is compared with a plain version of the word length and of what's sayable.
 - The search for near names, the bans and the growing are each compared with a plain version.
 - Drafts from small generated lists are compared with a plain list of every name that the rules on word breaks and final letters allow. A length has to be out of reach exactly when that list is empty.

@@ -85,9 +85,14 @@ fn line_of(line: [LinePiece]) -> Text {
   line.map(piece => "{line_pieces.char_list()[piece]}").join("")
 }
 
+fn with_plain_spaces(text: Str) -> Text {
+  text.replace("\r", " ").replace("\n", " ").replace("\t", " ")
+}
+
 test "a line bans just what's between the marks that a file adds" (line: Line, other: Line) {
-  fragment = plain_stripped(line_of(line), file_marks)
+  fragment = with_plain_spaces(plain_stripped(line_of(line), file_marks))
   for name in runs_of(line_of(line)) + [line_of(other)] {
-    expect is_forbidden(name, [line_of(line)]) == (fragment != "" and name.contains(fragment))
+    has_it = fragment != "" and with_plain_spaces(name).contains(fragment)
+    expect is_forbidden(name, [line_of(line)]) == has_it
   }
 }

@@ -33,18 +33,31 @@ pub fn unspaced(name: Str) -> Text {
   kept
 }
 
-// A form that's the same however a text is cased, and however its accents were typed. Folding in
-// full makes "ß" into "ss". Turkish pairs I with ı and İ with i, where other languages pair I with
-// i, so all four have to be one letter.
+// A form that's the same however a text is cased, and however its accents, apostrophes, hyphens and
+// spaces were typed. Folding in full makes "ß" into "ss".
 pub fn folded(text: Str) -> Text {
-  apart = unicode.fold_full(unicode.nfd(text))
-  unicode.nfc(apart.replace("ı", "i").replace("i\u{307}", "i"))
+  apart = all_merged(unicode.fold_full(unicode.nfd(text)))
+  unicode.nfc(apart.replace("i\u{307}", "i"))
 }
 
 // The same for one letter, which stays one letter.
-pub fn fold(letter: Char) -> Char {
-  small = unicode.fold_char(letter)
-  if small is 'ı' | 'İ' { 'i' } else { small }
+pub fn fold(letter: Char) -> Char { merged(unicode.fold_char(letter)) }
+
+// The one letter that stands for several which Unicode's folding keeps apart. Turkish pairs I with
+// ı and İ with i, where other languages pair I with i, so all four have to be one letter.
+fn merged(small: Char) -> Char {
+  match small {
+    'ı' | 'İ' => 'i'
+    '‘' | '’' => '\''
+    '\u{2010}' | '\u{2011}' => '-'
+    else => if small.is_space() { ' ' } else { small }
+  }
+}
+
+fn all_merged(small: Str) -> Text {
+  var text = ""
+  for letter in small.chars { text.push_char(merged(letter)) }
+  text
 }
 
 // The letters whose habits are learned. They're in lower case, so that the B of "Bath" and the b of

@@ -61,8 +61,22 @@ spec fn are_alike(a: Char, b: Char) -> Bool {
 pub proof fn swapping_marks_costs_no_edit(a: Str, b: Str) {
   spec first = unicode.nfc(trimmed(a)).char_list()
   spec second = unicode.nfc(trimmed(b)).char_list()
-  require first.size == second.size and every at in 0..first.size { are_alike(first[at], second[at]) }
+
+  require first.size == second.size
+    and every at in 0..first.size { are_alike(first[at], second[at]) }
+
   claim key(a) == key(b)
+
+  prove every at in 0..first.size { letters.fold(first[at]) == letters.fold(second[at]) } by {
+    marks_have_no_case(first[at])
+    marks_have_no_case(second[at])
+  }
+}
+
+proof fn marks_have_no_case(mark: Char) {
+  claim if mark.is_space() or mark is '\'' | '‘' | '’' | '-' | '\u{2010}' | '\u{2011}' {
+    unicode.fold_char(mark) == mark
+  }
 }
 
 // So names whose keys are far apart are also far apart as they're written.
