@@ -755,3 +755,24 @@ test "the space that ends a ban still counts" {
   expect texts(batch_of(Request { count: 5 }, rules, english_towns(), seed: 7))
     == ["Citharter", "Barlbord", "Abanrich", "Aylkenhex", "Hexhard"]
 }
+
+test "one long example in capitals doesn't put every name in capitals" {
+  brands: List<Text> = ["Nike", "Sony", "Dell", each("MERCEDES-BENZ", "Mercedes-Benz")]
+  names = texts(batch_of(Request { count: 50 }, examples: brands, seed: 7))
+  expect names[..3] == ["Nercel", "Dedes-Benz", "Dedell"] and digest(names) == "ab8e9650b8154763"
+}
+
+fn first_names_and(places: List<Text>, weights: (F64, F64)) -> List<Text> {
+  names: List<Text> = ["Ann", "Bob", "Eve", "Tom", "Mary", "John", "Kate", "Paul", "Lucy", "Mark"]
+  styles = [Style { names, weight: weights.0 }, Style { names: places, weight: weights.1 }]
+  var smith = Generator(Model.blend(styles)), rng = random.new(7)
+  texts(smith.invent(Request { count: 500 }, edit rng))
+}
+
+test "a list in capitals only puts a blend in capitals if it's the heavier" {
+  weights = each((3.0, 2.0), (1.0, 1.0), (2.0, 3.0))
+  usual = first_names_and(english_towns(), weights)
+  expect usual.size == 500
+  expect first_names_and(english_towns().map(town => town.upper_ascii()), weights)
+    == if weights.0 < weights.1 { usual.map(name => name.upper_ascii()) } else { usual }
+}
