@@ -71,3 +71,48 @@ test "a weight has to be finite, and can't be negative" {
 }
 
 expect "{LearnError.bad_weight(1)}" == "the weight of styles[1] is negative or isn't finite"
+
+// An example is an x and then one letter for each Bool, which says whether it's a capital. `times`
+// repeats a list's examples, so that lists of many sizes tie.
+type Cases = List<Bool> where it.size <= 5
+type Ballots = List<Cases> where 1 <= it.size <= 3
+type Tenths = Int where 1 <= it <= 3
+type Times = Int where 1 <= it <= 10
+type Voters { examples: Ballots, tenths: Tenths, times: Times }
+type Election = List<Voters> where 1 <= it.size <= 3
+
+test "each example has one vote at a place, and a tie gives small letters" (lists: Election) {
+  // The marks put each of those letters inside a word, or else after a space or an apostrophe.
+  mark = each("", " ", "'")
+  var styles = List<Style>(), lead = 0
+  for list in lists {
+    names = list.examples.map(cases => {
+      "x" + cases.map(is_capital => mark + if is_capital { "A" } else { "a" }).join("")
+    })
+
+    styles.push(Style { names: names.repeat(list.times), weight: F64(list.tenths) / 10.0 })
+
+    // Sixtieths of a weight are whole numbers, so this count is exact.
+    for cases in list.examples {
+      vote = cases.sum(is_capital => if is_capital { 1 } else { -1 }).sign()
+      lead += vote * list.tenths * 6 / list.examples.size
+    }
+  }
+
+  expect Model.blend(styles).capitals.write("x{mark}", ['b']) == if lead > 0 { "B" } else { "b" }
+}
+
+test "rounding doesn't break a tie between lists of any sizes, but the lightest list can" {
+  tie_breaker = each(0.0, 1e-12)
+  for size in 1..=30 {
+    styles = [
+      Style { names: List<Text>.filled(size, "AB"), weight: 0.1 },
+      Style { names: List<Text>.filled(7, "AB"), weight: 0.2 },
+      Style { names: List<Text>.filled(31 - size, "Ab"), weight: 0.3 },
+      Style { names: ["AB"], weight: tie_breaker },
+    ]
+
+    expect Model.blend(styles).capitals.write("A", ['b'])
+      == if tie_breaker > 0.0 { "B" } else { "b" }
+  }
+}
