@@ -39,7 +39,7 @@ None.
 - If several filters would reject a name, the first of banned, word_count, word_length, unsayable, low_score, example, near_example, repeat, near_earlier and unjoined gets the blame. That order also breaks a tie for the top filter. If nothing was rejected, there's no top filter.
 - A name that NFC would change, by joining or reordering its accents, is rejected as unjoined and isn't mended, since that could change its length, its beginning or its ending.
 - `:like_examples` runs from the shortest example's length to the longest's plus the beginning and the ending.
-- Invented letters are capitals where most of the examples have them: first in the name, inside a word, or after a given mark such as a space. So a list of "McKay" and "Smith" gives "Mcnab". A letter with no one-letter capital, such as ß, stays small.
+- The examples vote on capitals at each kind of place: first in the name, inside a word, or after a given mark such as a space. Each has one vote, for the case that it has more of there, and abstains if they're level. In a blend, a list's examples share its weight. A tie gives small letters, even if every example with that place abstained, or only rounding parts the weights. So a list of "McKay" and "Smith" gives "Mcnab". A letter with no one-letter capital, such as ß, stays small.
 - A space, a hyphen or an apostrophe is only invented after a letter that it follows in some example.
 - The word breaks that can't be invented just before an ending are all of Unicode's dashes and whitespace, tabs included. An apostrophe isn't one.
 - An invented ς, or one of Hebrew's five final letters, is never directly followed by a letter of any alphabet, whether that's invented or starts the ending. Anything else can follow it, such as a space, a hyphen, a digit or a vowel point, and a letter can follow that. A ς counts even where it's written as Σ, unless every invented letter is a capital. Each of the six is let off if some learned example has it before a letter. One that ends my beginning isn't invented, so any letter can follow it.

@@ -6,17 +6,39 @@ import ./letters
 // a space or an apostrophe.
 type Place = first | in_word | after(Char)
 
-// For each place, the weight of the capitals that were seen there, less that of the small letters.
-pub type Capitals { votes: Map<Place, F64> = Map() }
+// `lead` is the weight of the examples that voted for capitals, less that of those that voted for
+// small letters. Rounding can have moved it by up to `doubt`, so a lead within that is a tie.
+type Tally { lead: F64 = 0.0, doubt: F64 = 0.0 }
+
+// Working out a list's votes rounds four times, and adding them once, each by half an epsilon at
+// most. This allows twice that.
+fn Tally.add(edit self, votes: F64) {
+  @lead += votes
+  @doubt += F64.epsilon() * (4.0 * votes.abs() + @lead.abs())
+}
+
+pub type Capitals { votes: Map<Place, Tally> = Map() }
 
 pub fn Capitals.new() -> Capitals { Capitals {} }
 
-pub fn Capitals.learn(edit self, name: Str, weight: F64) {
-  var place = Place.first
-  for letter in name.chars {
-    if unicode.is_upper(letter) { @votes.get_or_insert(place, 0.0) += weight }
-    if unicode.is_lower(letter) { @votes.get_or_insert(place, 0.0) -= weight }
-    place = place_after(letter)
+// Learns from one list, each of whose examples has this weight. At each place, an example votes for
+// the case that it has more of there.
+pub fn Capitals.learn(edit self, names: [Text], weight: F64) {
+  var list_leads = Map<Place, Int>(), name_leads = Map<Place, Int>()
+  for name in names {
+    name_leads.clear()
+    var place = Place.first
+    for letter in name.chars {
+      if unicode.is_upper(letter) { name_leads.get_or_insert(place, 0) += 1 }
+      if unicode.is_lower(letter) { name_leads.get_or_insert(place, 0) -= 1 }
+      place = place_after(letter)
+    }
+
+    for voted_at, lead in name_leads { list_leads.get_or_insert(voted_at, 0) += lead.sign() }
+  }
+
+  for place, lead in list_leads {
+    @votes.get_or_insert(place, Tally {}).add(weight * F64(lead))
   }
 }
 
@@ -53,8 +75,8 @@ fn Capitals.is_capital(self, place: Place) -> Bool {
     :in_word
   }
 
-  vote = @votes.get(place) else @votes.get(like) else 0.0
-  vote > 0.0
+  tally = @votes.get(place) else @votes.get(like) else return false
+  tally.lead > tally.doubt
 }
 
 fn place_after(letter: Char) -> Place {

@@ -86,11 +86,12 @@ pub fn Model.blend(styles: [Style], order: Order = default_order) -> Model fails
     // Dividing by the top weight keeps the totals finite, however large the weights are.
     weight = style.weight / top_weight / F64(lessons.size)
     if weight == 0.0 { continue }
+
+    learned_capitals.learn(lessons, weight)
     for name in lessons {
       prove name.char_count() >= 1
       prove has_length(style.names, name.char_count())
       learned.learn(letters.lowered(name), weight)
-      learned_capitals.learn(name, weight)
       lengths.push(name.char_count())
     }
   }
