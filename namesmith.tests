@@ -776,3 +776,31 @@ test "a list in capitals only puts a blend in capitals if it's the heavier" {
   expect first_names_and(english_towns().map(town => town.upper_ascii()), weights)
     == if weights.0 < weights.1 { usual.map(name => name.upper_ascii()) } else { usual }
 }
+
+fn names_after(beginning: Str, examples: [Text], seed: Int = 7) -> List<Text> {
+  texts(batch_of(Request { count: 200, beginning }, Rules {}, examples, seed))
+}
+
+test "one example with a space doesn't take over a beginning that ends in one" {
+  names = names_after("New ", english_towns() + ["St Ives"], each(1..=10))
+  expect names.size == 200 and names.count(name => name.starts_with("New I")) <= 30
+}
+
+test "nor does it take the next word's capital away" {
+  names = names_after("New ", english_towns() + ["Newcastle upon Tyne"])
+  expect names.size == 200 and names.count(name => name[4] is 'a'..='z') <= 30
+}
+
+test "a seed keeps its names after a word break that every example has, or none" {
+  doctors = names_after("Dr ", people)
+  expect doctors[..2] == ["Dr Jarahompsone", "Dr Hughevan"]
+  expect digest(doctors) == "4fd28d976ebab432"
+  expect digest(names_after("New ", english_towns())) == "6bc12d62b9718893"
+  expect digest(names_after("New-", english_towns() + ["St Ives"])) == "95ea9dbdc3ecf5c0"
+}
+
+test "a text's score still goes by the one example that has its space" {
+  learned = Model.learn(english_towns() + ["St Ives"])
+  expect learned.score("New Ives") == 0.0934295441736768
+  expect learned.score("New Ashford") == 0.09665646369519938
+}
