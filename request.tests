@@ -189,6 +189,53 @@ test "a final letter is only let off by a learned example that has it before a l
   expect names == Set.of(["az", "ςz"])
 }
 
+// How many of 1,000 drafts go on from the beginning with a bracket. No word starts with one unless
+// an example with that word break says so.
+fn brackets_after(styles: [model.Style], request: Request) -> Int {
+  learned = Model.blend(styles)
+  drafter = Drafter(learned, request)
+  var rng = random.new(1), found = 0
+  for _ in 0..1000 {
+    name = drafter.draft(learned, edit rng)
+    if name.starts_with(unicode.nfc(request.beginning) + "(") { found += 1 }
+  }
+
+  found
+}
+
+type Quarters = Int where 0 <= it <= 4
+type Weight = Int where 1 <= it <= 3
+type Mixes = List<(Quarters, Weight)> where 1 <= it.size <= 3
+type Mark = Int where 0 <= it < 6
+
+test "the examples with a word break decide what follows it as often as their share" (
+  mixes: Mixes,
+  mark_at: Mark,
+  is_short: Bool,
+  has_ending: Bool,
+) {
+  mark = [" ", "\u{a0}", "\u{2000}", "\t", "-", "–"][mark_at]
+  var styles = List<model.Style>(), with_break = 0, total = 0
+  for at, (quarters, weight) in mixes {
+    // There are enough that they seldom fall back. Having the break twice earns no more of a share.
+    names = List<Text>.filled(quarters, "Ab{mark}(o{mark}(o") + List.filled(4 - quarters, "Bababo")
+    styles.push(model.Style { names: names.repeat(50 * (at + 1)), weight: F64(weight) })
+    with_break += quarters * weight
+    total += 4 * weight
+  }
+
+  // A short length or this ending suits those examples far better than the rest.
+  ending = if has_ending { "o" } else { "" }
+  length: Length = if is_short { :exactly(6) } else { :between(6, 12) }
+  found = brackets_after(styles, Request { count: 1, length, beginning: "New{mark}", ending })
+  expect (found - 1000 * with_break / total).abs() <= 60
+}
+
+test "the examples with a word break always decide if no other start reaches the length" {
+  request = Request { count: 20, length: :exactly(3), beginning: "X " }
+  expect drafts(request, ["a !", "ab?", "ba?"]).all(name => name == "X !")
+}
+
 // A plain version of which names can be drafted, from these few letters.
 const alphabet = "abςם"
 const free_letters = alphabet + "7"
