@@ -1,7 +1,7 @@
 # Notes
 
 ## Open questions
-None.
+- **After a beginning that ends in a word break, does starting "as any word might" go for the capital too?** Taken as yes, so such a word gets the case of a name's first letter. Otherwise "Newcastle upon Tyne" among fifty towns would give "New warwick" every time. The cost is that one batch can have both "New Warwick" and, at that example's share, "New tyne". A break that's invented still goes by the vote at its own place.
 
 ## Rules that must always hold
 1. I never get one of my examples back, or a name within my edit distance of one, even if the example came with a byte order mark.
@@ -25,7 +25,8 @@ None.
 - A ban doesn't reach across a space or a hyphen. Banning "newt" allows "New Town", except as a user name.
 - Swapping two letters is two edits.
 - A beginning and an ending never share letters.
-- A list with a tiny weight still decides what only it has seen. Blend English towns into Japanese ones at a weight of 1e-12, and the beginning "Ke" can still give "Kesterfield".
+- A list with a tiny weight still decides what only it has seen. Blend English towns into Japanese ones at a weight of 1e-12, and the beginning "Ke" can still give "Kesterfield". What follows a word break that ends my beginning is the exception.
+- An example has that break if it has that very character, once or more, and a tab counts as one. If no other start could reach the length and the ending, the examples that have it decide every time.
 - A list's weight is its share of the attempts, and not of the names that come back.
 - An example that's listed twice counts twice.
 - Neither the distance nor an example's length has a limit. If both are huge, as with an example of a million letters and a distance as large, `invent` runs out of stack and panics.

@@ -57,6 +57,8 @@ All three ignore case, but not accents. They take the apostrophes ', ‘ and ’
 
 The last invented letter before an ending is never a space, a hyphen or any other word break, whatever the ending's case. So the ending "Smith" is always attached, as in "HesanSmith", and " Smith" is always a word of its own, as in "Petery Smith".
 
+If your beginning ends in a word break, as "New " does, the examples that have that break decide how the next word starts only as often as their share of the learned examples, by weight. In the other attempts it starts as any word might. So "St Ives" among fifty towns decides one in 51. If every example has that break, they always decide. A score takes no notice of this share.
+
 No letter directly follows an invented ς or Hebrew final letter, unless an example that was learned has that final letter before a letter. Names that would break either of these rules use up no attempts.
 
 A batch is `:full(names)`, or `:short(shortfall)` if the attempts ran out. Each name has its `text`, which is in NFC, and its `score`. A shortfall has the `names` that were made, and `top_filter()` says which filter rejected the most. It prints as, for example, "made 30 of 500 names in 2000 attempts, of which 1568 were too near an earlier name".
@@ -181,7 +183,7 @@ These aren't proved either:
 - A user name has no whitespace, and keeps everything else but its capitals. A seed gives the same people with and without user names, apart from the exception under [User names](#user-names).
 - No word break is invented just before an ending, and no letter follows an invented final letter. In a user name one can, once a space is dropped.
 - When `invent` fails with `:out_of_reach`, that attempts vary enough for a batch to fill, and the wording of messages.
-- All of the learning, blending, capitals and scores, and that a seed keeps its names from one version to the next.
+- All of the learning, blending, capitals and scores, how a word starts after your beginning, and that a seed keeps its names from one version to the next.
 - That nothing panics or runs forever. The indexes and sums that aren't proved safe are checked at run time, and a huge example with a huge distance does run out of stack.
 
 The main tests are these:

@@ -24,7 +24,7 @@ pub type ContextId = Size
 pub const anywhere: ContextId = 0
 
 // The contexts before the first letter of any word, and of a whole name.
-const word_start: ContextId = 1
+pub const word_start: ContextId = 1
 pub const start: ContextId = 2
 
 const one_letter_depth = 2

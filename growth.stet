@@ -82,11 +82,11 @@ pub type Plan {
 // The most letters that one of its middles can have.
 pub spec fn Plan.most(self) -> Int { @fewest + @size_weights.size - 1 }
 
-// Plans middles of `fewest` to `most` letters, between a lowered beginning and ending. No letter of
-// any alphabet will follow one of `finals` in a middle. Returns none if the chain can't grow any.
+// Plans middles of `fewest` to `most` letters, from a context to a lowered ending. No letter of any
+// alphabet will follow one of `finals` in a middle. Returns none if the chain can't grow any.
 pub fn plan(
   habits: Chain,
-  beginning: [Char],
+  from: ContextId,
   ending: [Char],
   fewest: Int,
   most: Int,
@@ -97,7 +97,6 @@ pub fn plan(
     fewest == planned.fewest and fewest <= planned.most() <= most
   }
 
-  from = habits.after_all(chain.start, beginning)
   var rows: List<Row> = [ending_row(habits, ending, finals)]
   var log_weights = List<F64>(), best = -F64.infinity(), log_scale = 0.0
   for size in 1..=most {

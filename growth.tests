@@ -8,6 +8,10 @@ fn chain_of(names: [Str], order: chain.Order = 3) -> Chain {
   habits
 }
 
+fn context_of(habits: Chain, beginning: Str) -> ContextId {
+  habits.after_all(chain.start, beginning.char_list())
+}
+
 fn middles(
   habits: Chain,
   beginning: Str,
@@ -17,8 +21,8 @@ fn middles(
   count: Size = 200,
   finals: [Char] = [],
 ) -> List<Text> {
-  planned =
-    plan(habits, beginning.char_list(), ending.char_list(), fewest, most, finals) else return []
+  from = context_of(habits, beginning)
+  planned = plan(habits, from, ending.char_list(), fewest, most, finals) else return []
   var rng = random.new(1), grown = List<Text>()
   for _ in 0..count {
     grown.push(planned.grow(habits, edit rng).map(letter => "{letter}").join(""))
@@ -38,28 +42,28 @@ test "the chances of a very long name don't round to zero" {
 }
 
 test "a range with no real end is planned only as far as it matters" {
-  planned = plan(chain_of(towns), [], [], 1, Int.max_value()) else panic("no plan")
+  planned = plan(chain_of(towns), chain.start, [], 1, Int.max_value()) else panic("no plan")
   expect 50 < planned.rows.size < 1000
 }
 
 test "there's no plan if no name can end in time" {
-  expect plan(chain_of(["ab!"]), [], [], 1, 1) is none
-  expect plan(chain_of(["ab!"]), [], [], 1, 2) is not none
+  expect plan(chain_of(["ab!"]), chain.start, [], 1, 1) is none
+  expect plan(chain_of(["ab!"]), chain.start, [], 1, 2) is not none
 }
 
 test "a range with no real end is given up if no middle can reach the ending" {
   // Any number of apostrophes could lead to this ending, but only at the start of a name.
   habits = chain_of(["''a-"])
-  expect plan(habits, [], ['\''], 1, Int.max_value()) is not none
-  expect plan(habits, ['a'], ['\''], 1, Int.max_value()) is none
+  expect plan(habits, chain.start, ['\''], 1, Int.max_value()) is not none
+  expect plan(habits, context_of(habits, "a"), ['\''], 1, Int.max_value()) is none
 }
 
 test "a range with no real end is given up if a final letter stops every middle short" {
   // After an x, the only letter on offer is ς. The dashes could go on forever, but can't be
   // reached.
   habits = chain_of(["--ς"])
-  expect plan(habits, ['x'], [], 1, Int.max_value(), ['ς']) is not none
-  expect plan(habits, ['x'], [], 2, Int.max_value(), ['ς']) is none
+  expect plan(habits, context_of(habits, "x"), [], 1, Int.max_value(), ['ς']) is not none
+  expect plan(habits, context_of(habits, "x"), [], 2, Int.max_value(), ['ς']) is none
 }
 
 test "a digit can follow a final letter, and so can a letter if the caller wrote the final one" {

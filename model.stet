@@ -1,4 +1,5 @@
 // Learns from lists of example names, and scores a name by how like them it is.
+import ./breaks { Breaks }
 import ./capitals { Capitals }
 import ./chain { Chain, Order }
 import ./letters
@@ -30,6 +31,7 @@ pub type Model {
 
   internal chain: Chain,
   internal capitals: Capitals,
+  internal breaks: Breaks,
 
   // The lengths of the examples that it learned from.
   internal readonly shortest: Size,
@@ -71,8 +73,8 @@ pub fn Model.blend(styles: [Style], order: Order = default_order) -> Model fails
   }
 
   examples = styles.flat_map(style => style.names)
-  var learned = Chain(order), learned_capitals = Capitals(), lengths = List<Size>()
-  var all_lessons = List<Text>()
+  var learned = Chain(order), learned_capitals = Capitals(), learned_breaks = Breaks()
+  var lengths = List<Size>(), all_lessons = List<Text>()
   for done, style in styles {
     invariant all_lessons == styles[..done].flat_map(each => lessons_in(each))
     invariant every length in lengths { length >= 1 and has_length(examples, length) }
@@ -88,6 +90,7 @@ pub fn Model.blend(styles: [Style], order: Order = default_order) -> Model fails
     if weight == 0.0 { continue }
 
     learned_capitals.learn(lessons, weight)
+    learned_breaks.learn(lessons, weight)
     for name in lessons {
       prove name.char_count() >= 1
       prove has_length(style.names, name.char_count())
@@ -101,6 +104,7 @@ pub fn Model.blend(styles: [Style], order: Order = default_order) -> Model fails
     lessons: all_lessons,
     chain: learned,
     capitals: learned_capitals,
+    breaks: learned_breaks,
     shortest: lengths.min() else fail :no_examples,
     longest: lengths.max() else fail :no_examples,
   }
