@@ -804,3 +804,15 @@ test "a text's score still goes by the one example that has its space" {
   expect learned.score("New Ives") == 0.0934295441736768
   expect learned.score("New Ashford") == 0.09665646369519938
 }
+
+test "a Greek example in capitals doesn't end names in σ" {
+  examples = greek_towns + [each("ΡΟΔΟΣ", "Ροδος")]
+  names = texts(batch_of(Request { count: 200 }, examples: examples, seed: 7))
+  expect not names.any(name => name.ends_with("σ")) and digest(names) == "ac82499e419c3481"
+}
+
+test "a Greek name has the same score in capitals" {
+  learned = Model.learn(greek_towns)
+  score = learned.score(each("Βόλος", "βόλος", "ΒΌΛΟΣ"))
+  expect score == learned.score("Βόλος") and score.to_fixed(2) == "0.61"
+}
