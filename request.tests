@@ -189,6 +189,52 @@ test "a final letter is only let off by a learned example that has it before a l
   expect names == Set.of(["az", "ςz"])
 }
 
+const sigma_pieces = "ΣΣαz明 -7'"
+
+type SigmaPiece = Int where 0 <= it < 9
+type SigmaWord = List<SigmaPiece> where it.size <= 4
+type SigmaWords = List<SigmaWord> where it.size <= 3
+
+fn with_sigmas(word: [SigmaPiece]) -> Text {
+  word.map(piece => "{sigma_pieces.char_list()[piece]}").join("")
+}
+
+// Writes each Σ as σ, and then mends those that are between a letter and anything else.
+fn in_small_letters(text: Str) -> Text {
+  var small = text.replace("Σ", "σ") + "."
+  for before in "σαz明".chars {
+    for after in " -7'.".chars {
+      small = small.replace("{before}σ{after}", "{before}ς{after}")
+    }
+  }
+
+  copy small.trim_suffix(".")
+}
+
+test "a Σ counts as the small letter that would be written there" (
+  words: SigmaWords,
+  text: SigmaWord,
+) {
+  examples = words.map(word => with_sigmas(word)) + ["ασα", "αzς", "zς α"]
+  small_examples = examples.map(example => in_small_letters(example))
+  score = Model.learn(examples).score(with_sigmas(text))
+  expect score == Model.learn(small_examples).score(in_small_letters(with_sigmas(text)))
+
+  // An ending comes after a letter, and a beginning may well go on with one.
+  capitals = with_sigmas(text)
+  small_ending = in_small_letters("α" + capitals).trim_prefix("α")
+  for (request, small) in [
+    (Request { count: 20, ending: capitals }, Request { count: 20, ending: small_ending }),
+    (
+      Request { count: 20, beginning: capitals },
+      Request { count: 20, beginning: capitals.replace("Σ", "σ") },
+    ),
+  ] {
+    expect drafts(request, examples).map(name => unicode.upper(name))
+      == drafts(small, small_examples).map(name => unicode.upper(name))
+  }
+}
+
 // How many of 1,000 drafts go on from the beginning with a bracket. No word starts with one unless
 // an example with that word break says so.
 fn brackets_after(styles: [model.Style], request: Request) -> Int {
