@@ -44,6 +44,7 @@
 - A space, a hyphen or an apostrophe is only invented after a letter that it follows in some example.
 - The word breaks that can't be invented just before an ending are all of Unicode's dashes and whitespace, tabs included. An apostrophe isn't one.
 - An invented ς, or one of Hebrew's five final letters, is never directly followed by a letter of any alphabet, whether that's invented or starts the ending. Anything else can follow it, such as a space, a hyphen, a digit or a vowel point, and a letter can follow that. A ς counts even where it's written as Σ, unless every invented letter is a capital. Each of the six is let off if some learned example has it before a letter. One that ends my beginning isn't invented, so any letter can follow it.
+- In an example, an ending or a scored text, a Σ with a letter of any alphabet directly before it and none directly after it counts as ς. An ending is taken to come after a letter, so the ending "Σ" is ς. In a beginning, Σ is always σ.
 - A name that would split off its ending, or have a letter after a final one, uses up no attempt, and no filter is blamed for it. If no other name has the length, the request fails as out of reach.
 - The fallback knows the vowels of the Latin, Greek and Cyrillic alphabets, and counts y, й and ў among them, but not ъ. Other scripts are learned by their letters alone.
 - Any of Unicode's whitespace separates words, and nothing else does, so a dash between two spaces is a word.

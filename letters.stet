@@ -64,6 +64,20 @@ fn all_merged(small: Str) -> Text {
 // "Derby" teach each other.
 pub fn lowered(text: Str) -> List<Char> { text.chars.map(lower) }
 
+// The same for a text that runs to the end of a name, so that each word's end is known. A Σ there
+// is the capital of ς, unless it's a word by itself.
+pub fn lowered_to_end(text: Str, starts_after_letter: Bool = false) -> List<Char> {
+  var spelling = text.char_list()
+  for at in 0..spelling.size {
+    is_final_sigma = spelling[at] == 'Σ'
+      and (if at == 0 { starts_after_letter } else { unicode.is_letter(spelling[at - 1]) })
+      and not (spelling.get(at + 1) is some(next) and unicode.is_letter(next))
+    spelling[at] = if is_final_sigma { 'ς' } else { lower(spelling[at]) }
+  }
+
+  spelling
+}
+
 // A capital that couldn't be made again from its lower case, such as the Turkish İ, is left as it
 // is.
 fn lower(letter: Char) -> Char {

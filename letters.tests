@@ -45,6 +45,8 @@ test "no character leaves whitespace or a capital in a user name, even before a 
 
 expect lowered("McÉ 2") == ['m', 'c', 'é', ' ', '2']
 expect lowered("İI") == ['İ', 'i']
+expect lowered_to_end("Σ ΣΑΣΣ-ΑΣ7Σ ΑΣ ασ") == "σ σασς-ας7σ ας ασ".char_list()
+expect lowered_to_end("Σ", starts_after_letter: true) == ['ς'] and lowered("ΑΣ") == ['α', 'σ']
 
 expect " -–".chars.all(is_word_break) and not "a'.".chars.any(is_word_break)
 expect "aß7明".chars.all(stands_alone) and not " -'İ\u{301}".chars.any(stands_alone)

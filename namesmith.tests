@@ -186,7 +186,7 @@ test "a final letter can end a name, but doesn't turn up inside one" {
 test "a seed keeps its names if ς is written as a capital, or an example has it inside a word" {
   in_capitals: List<Text> = ["ΒΟΛΟΣ", "ΠΑΤΡΑ", "ΛΑΡΙΣΑ", "Άργος"]
   expect texts(batch_of(Request { count: 4 }, examples: in_capitals))
-    == ["ΆΡΙΣΑ", "ΛΑΡΓΟΣ", "ΠΑΤΙΣΑ", "ΠΑΤΡΟΣ"]
+    == ["ΛΑΡΓΟΣ", "ΛΑΡΡΑ", "ΆΡΙΣΑ", "ΆΡΓΡΑ"]
 
   // The only Σ that these have is the capital of ς.
   framed = Request { count: 20, ending: "ΧΩΡΙ" }
