@@ -816,3 +816,11 @@ test "a Greek name has the same score in capitals" {
   score = learned.score(each("Βόλος", "βόλος", "ΒΌΛΟΣ"))
   expect score == learned.score("Βόλος") and score.to_fixed(2) == "0.61"
 }
+
+test "a capital that its small letter doesn't lead back to is still a letter to learn from" {
+  expect Model.learn([each("İ", "İİ", "ẞ")]).examples.size == 1
+  expect Model.learn(["--"]) fails :no_examples
+
+  request = Request { count: 1, length: :exactly(3) }
+  expect texts(batch_of(request, Rules { distance: 0 }, ["İİ"], seed: 7)) == ["İİİ"]
+}
