@@ -1,3 +1,5 @@
+import unicode
+
 const towns: List<Text> = ["Ashford", "Bedford", "Bradford", "Stafford", "Ashton", "Boston"]
 const islands: List<Text> = ["Oahu", "Maui", "Kauai", "Lanai", "Molokai"]
 
@@ -114,5 +116,23 @@ test "rounding doesn't break a tie between lists of any sizes, but the lightest 
 
     expect Model.blend(styles).capitals.write("A", ['b'])
       == if tie_breaker > 0.0 { "B" } else { "b" }
+  }
+}
+
+// This takes in what the letter lends to the fallback, as well as what follows it.
+fn score_of_three(letter: Char) -> F64 {
+  Model.learn(["{letter}".repeat(2)]).score("{letter}".repeat(3))
+}
+
+test "every capital and small letter is learned as É or Ç is, even if it has no other case" {
+  for code in 0..0x2_0000 {
+    letter = Char.of(u32(code)) else continue
+    is_cased = unicode.category(letter) is :uppercase_letter | :titlecase_letter | :lowercase_letter
+
+    // Σ is learned as two letters, σ and ς.
+    if not is_cased or letter == 'Σ' { continue }
+
+    like = if letters.kind(letter) == :vowel { 'É' } else { 'Ç' }
+    expect score_of_three(letter) == score_of_three(like)
   }
 }
