@@ -32,7 +32,7 @@
 - Neither the distance nor an example's length has a limit. If both are huge, as with an example of a million letters and a distance as large, `invent` runs out of stack and panics.
 - Whitespace and byte order marks, in any order, are dropped from around an example, a taken name, a text that's scored and names that are compared. An example or a taken name with nothing left is ignored. A beginning or an ending keeps them.
 - Any other invisible character is a letter, since some scripts need them. So is a byte order mark inside a name.
-- An example with no letter, digit or symbol like ★, such as "--", teaches nothing, but still isn't copied. The same goes for a style whose weight is 0.
+- An example with no letter, digit or symbol like ★, such as "--", teaches nothing, but still isn't copied. The same goes for a style whose weight is 0. Here a modifier letter, such as ʼ or Japanese's ー, counts as a mark, since it only makes sense beside another letter.
 - Byte order marks, carriage returns and line feeds at either end of a banned fragment are dropped. Its spaces count. If nothing is left, it bans nothing.
 - An accent that Unicode can't join to its letter is a letter of its own, in lengths, bans, edits and clusters. So banning "q" bans "q́". It's neither a vowel nor a consonant, so it ends a cluster, and one that follows Yoruba's "ẹ́" has no vowel directly before it.
 - For bans and copies, "ß" is "ss". For edit distance it's one letter, and so is any other whose capital is written as two, such as "ΐ". So "Gießen" is a copy of "GIESSEN", but "Gießer" isn't one edit from it.

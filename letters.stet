@@ -110,8 +110,9 @@ pub fn kind(letter: Char) -> Kind {
 }
 
 // Whether a lowered letter can go anywhere in a name. The rest, such as spaces, apostrophes and
-// accents, only make sense where the examples put them.
+// accents, only make sense where the examples put them. A lowered letter can still be a capital.
 pub fn stands_alone(letter: Char) -> Bool {
   category = unicode.category(letter)
-  category is :lowercase_letter | :other_letter | :decimal_number | :other_symbol
+  category is :lowercase_letter | :uppercase_letter | :titlecase_letter | :other_letter
+    or category is :decimal_number | :other_symbol
 }

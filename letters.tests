@@ -49,7 +49,7 @@ expect lowered_to_end("Σ ΣΑΣΣ-ΑΣ7Σ ΑΣ ασ") == "σ σασς-ας7σ �
 expect lowered_to_end("Σ", starts_after_letter: true) == ['ς'] and lowered("ΑΣ") == ['α', 'σ']
 
 expect " -–".chars.all(is_word_break) and not "a'.".chars.any(is_word_break)
-expect "aß7明".chars.all(stands_alone) and not " -'İ\u{301}".chars.any(stands_alone)
+expect "aß7明İẞ".chars.all(stands_alone) and not " -'ー\u{301}".chars.any(stands_alone)
 
 expect "aéyøωя".chars.all(letter => kind(letter) == :vowel)
 expect "bçß'λж明".chars.all(letter => kind(letter) == :consonant) and kind('-') == :word_break
