@@ -157,7 +157,9 @@ Learning a million examples takes 4 s. Each call of `invent` first makes a plan,
 
 Standards cost the attempts that they reject: 5,000 sayable towns with a lowest score of 0.25 take three times as long as any 5,000. A sayable batch also starts by reading the examples, which takes a fifth as long as learning them did.
 
-User names take about twice as long, since both forms of each attempt are checked. So do that generator's later batches.
+User names take about twice as long, since both forms of each attempt are checked. So do that generator's later batches. Its first user name also works out every example's own.
+
+A beginning that ends in a word break that only some examples have takes two plans.
 
 ## What's proved
 These hold for every call that returns, and rely on the claims of Stet's unicode and random packages. They leave out blank examples, blank taken names and empty fragments.
@@ -175,7 +177,7 @@ These hold for every call that returns, and rely on the claims of Stet's unicode
 The proofs take these steps on trust:
 
 - Trimming drops all the whitespace around a name. It drops nothing else but byte order marks, and from a fragment only those and line ends.
-- Ignoring case counts the Turkish ı and İ as i, keeps different letters such as n and ñ apart, and finds no fragment that isn't there.
+- Ignoring case counts the Turkish ı and İ as i, keeps different letters such as n and ñ apart, and finds no fragment that isn't there. Marks of different kinds, such as a hyphen and an en dash, stay apart too.
 - The right letters count as vowels, as consonants, and as something to learn from. Words are split at whitespace alone.
 
 These aren't proved either:
@@ -194,4 +196,5 @@ The main tests are these:
 - Every name of six characters from a small alphabet, with every size of beginning and ending, is compared with a plain version of the word length and of what's sayable.
 - The search for near names, the bans and the growing are each compared with a plain version.
 - Drafts from small generated lists are compared with a plain list of every name that the rules on word breaks and final letters allow. A length has to be out of reach exactly when that list is empty.
-- A script measures every pair of 5,000 names, and of 5,000 user names.
+- In generated blends, the votes on capitals are compared with an exact count, and the drafts that a word break's examples decide are compared with their share.
+- A script measures every pair of 5,000 names, and of 5,000 user names and their examples' own.

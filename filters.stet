@@ -18,9 +18,12 @@ pub table Filter | reason: Str {
   unjoined       | "had letters that would join into one"
 }
 
+// In all of these, the apostrophes ', ‘ and ’ are one letter. So are the hyphens -, U+2010 and
+// U+2011, and so is all whitespace.
 pub data Rules {
   // A name this many edits or fewer from an example or an earlier name is rejected. An edit adds,
-  // drops or changes one letter. With 0, only copies are rejected.
+  // drops or changes one letter. With 0, only copies are rejected. A user name is also measured
+  // from each example's own user name.
   distance: Size = 1,
 
   // Fragments that no name may contain, in any case. Byte order marks, carriage returns and line
