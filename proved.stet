@@ -67,6 +67,7 @@ pub proof fn swapping_marks_costs_no_edit(a: Str, b: Str) {
 
   claim key(a) == key(b)
 
+  // Marks are merged after case is folded, which leaves each of them as it was.
   prove every at in 0..first.size { letters.fold(first[at]) == letters.fold(second[at]) } by {
     marks_have_no_case(first[at])
     marks_have_no_case(second[at])
