@@ -1,6 +1,6 @@
 import random
 
-const towns = ["ashford", "bedford", "stafford", "ashton", "boston", "dover", "st ives"]
+const lowered_towns = ["ashford", "bedford", "stafford", "ashton", "boston", "dover", "st ives"]
 
 fn chain_of(names: [Str], order: chain.Order = 3) -> Chain {
   var habits = Chain(order)
@@ -33,7 +33,8 @@ fn middles(
 
 test "every middle has the size that was asked for, however unlike the examples that is" {
   size = each(1, 2, 7, 30)
-  grown = middles(chain_of(towns), each("", "ash", "zq"), each("", "ton", "ÿ"), size, size, 20)
+  grown =
+    middles(chain_of(lowered_towns), each("", "ash", "zq"), each("", "ton", "ÿ"), size, size, 20)
   expect grown.size == 20 and grown.all(middle => middle.size == size)
 }
 
@@ -42,7 +43,7 @@ test "the chances of a very long name don't round to zero" {
 }
 
 test "a range with no real end is planned only as far as it matters" {
-  planned = plan(chain_of(towns), chain.start, [], 1, Int.max_value()) else panic("no plan")
+  planned = plan(chain_of(lowered_towns), chain.start, [], 1, Int.max_value()) else panic("no plan")
   expect 50 < planned.rows.size < 1000
 }
 
@@ -77,14 +78,15 @@ test "a range is planned as far as the shortest middle, even if that needs every
 }
 
 test "a middle carries on from the beginning" {
-  grown = middles(chain_of(towns), "bo", "", 1, 9)
+  grown = middles(chain_of(lowered_towns), "bo", "", 1, 9)
   expect grown.count(middle => middle.starts_with("s")) > 120
 }
 
 test "a middle leads into the ending" {
   // "ord" only ever follows f, but b, d and t get a share, as they come before an o too.
-  expect middles(chain_of(towns), "", "ord", 1, 9).count(middle => middle.ends_with("f")) > 140
-  expect middles(chain_of(towns), "", "", 1, 9).count(middle => middle.ends_with("f")) == 0
+  expect middles(chain_of(lowered_towns), "", "ord", 1, 9).count(middle => middle.ends_with("f"))
+    > 140
+  expect middles(chain_of(lowered_towns), "", "", 1, 9).count(middle => middle.ends_with("f")) == 0
 }
 
 test "an ending that starts with a rare letter doesn't always follow the same one" {

@@ -71,8 +71,3 @@ pub fn plain_stripped(text: Str, dropped: Str) -> Text {
   while kept.last() is some(last) and dropped.chars.has(last) { _ = kept.pop() }
   kept.map(letter => "{letter}").join("")
 }
-
-pub const towns: List<Text> = [
-  "Ashford", "Bedford", "Bradford", "Stafford", "Ashton", "Boston", "Bolton", "Dover", "Andover",
-  "Chester", "Dorchester", "Banbury", "Newbury", "Whitby", "Derby", "Ely", "St Ives", "Wareham",
-]

@@ -1,25 +1,28 @@
 import unicode
 
-const towns: List<Text> = ["Ashford", "Bedford", "Bradford", "Stafford", "Ashton", "Boston"]
+const fords_and_tons: List<Text> = [
+  "Ashford", "Bedford", "Bradford", "Stafford", "Ashton", "Boston",
+]
+
 const islands: List<Text> = ["Oahu", "Maui", "Kauai", "Lanai", "Molokai"]
 
 fn is_about(a: F64, b: F64) -> Bool { (a - b).abs() < 1e-9 }
 
-fn blend_of(town_weight: F64, island_weight: F64) -> Model {
+fn blend_of(ford_weight: F64, island_weight: F64) -> Model {
   Model.blend([
-    Style { names: towns, weight: town_weight },
+    Style { names: fords_and_tons, weight: ford_weight },
     Style { names: islands, weight: island_weight },
   ])
 }
 
 test "a name scores higher the more like the examples it is" {
-  model = Model.learn(towns)
+  model = Model.learn(fords_and_tons)
   expect model.score("Ashford") > model.score("Bosford") > model.score("Drofhsa")
   expect model.score("Drofhsa") > model.score("Qüxyl")
 }
 
 test "a score ignores case, and the whitespace around a name" {
-  model = Model.learn(towns)
+  model = Model.learn(fords_and_tons)
   expect model.score(" ASHFORD\n") == model.score("Ashford")
 }
 
@@ -45,7 +48,7 @@ test "a list's share goes by its weight, and not by its size" {
 }
 
 test "a list with no weight teaches nothing" {
-  expect blend_of(2.0, 0.0).score("Maui") == Model.learn(towns).score("Maui")
+  expect blend_of(2.0, 0.0).score("Maui") == Model.learn(fords_and_tons).score("Maui")
 }
 
 test "a list with no weight has no say in the lengths" {
@@ -55,11 +58,12 @@ test "a list with no weight has no say in the lengths" {
 }
 
 test "a weight too small to count is like none" {
-  expect blend_of(1e300, 1e-300).score("Maui") == Model.learn(towns).score("Maui")
+  expect blend_of(1e300, 1e-300).score("Maui") == Model.learn(fords_and_tons).score("Maui")
 }
 
 test "blank examples change nothing" {
-  expect Model.learn(towns + ["", " ", "--"]).score("Aston") == Model.learn(towns).score("Aston")
+  expect Model.learn(fords_and_tons + ["", " ", "--"]).score("Aston")
+    == Model.learn(fords_and_tons).score("Aston")
 }
 
 test "there has to be something to learn from" {

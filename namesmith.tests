@@ -2,7 +2,11 @@ import codec
 import random
 import sha256
 import unicode
-import ./helpers { plain_distance, towns }
+import ./helpers { plain_distance }
+import ./samples {
+  english_towns, greek_towns, hebrew_towns, irish_surnames, kanji_cities, people, readme_towns,
+  towns,
+}
 
 fn batch_of(
   request: Request,
@@ -92,10 +96,6 @@ test "a ban in small letters stops the capital too, whatever accent follows it" 
   expect names.size == 50 and not names.any(name => name.contains("H"))
 }
 
-const readme_towns: List<Text> = [
-  "Ashford", "Banbury", "Chester", "Dorking", "Farnham", "Taunton", "Whitby",
-]
-
 fn batch_without(banned: List<Text>) -> Batch {
   batch_of(Request { count: 200 }, Rules { banned }, readme_towns)
 }
@@ -109,12 +109,8 @@ test "a ban keeps its spaces, and bans nothing if it's only a byte order mark or
   expect batch_without([each("\u{feff}", "\r", " ton")]) == batch_without([])
 }
 
-const english: Str = embed "demo/english.txt"
-
-fn english_towns() -> List<Text> { english.lines().map(town => copy town) }
-
 fn english_batch(before_first: Str) -> Batch {
-  var examples = english_towns()
+  var examples = english_towns
   examples[0] = before_first + examples[0]
   batch_of(Request { count: 5000 }, Rules { distance: 0 }, examples)
 }
@@ -126,7 +122,7 @@ test "a byte order mark before the first example changes no name or score" {
 }
 
 test "a byte order mark doesn't change a text's score" {
-  learned = Model.learn(english_towns())
+  learned = Model.learn(english_towns)
   expect learned.score("\u{feff}Ashford") == learned.score("Ashford")
 }
 
@@ -135,11 +131,6 @@ test "a taken name isn't given again, though it came with a byte order mark" {
   batch = batch_of(request, Rules { distance: 0, taken: ["\u{feff}Zad"] }, ["Anna", "Bella"])
   expect not texts(batch).has("Zad") and shortfall_of(batch).top_filter() == :repeat
 }
-
-const people: List<Text> = [
-  "Mary Smith", "Peter Jones", "Helen Hughes", "Sarah Wilson", "Karen Thompson", "Susan Wright",
-  "Anna Lloyd-Evans", "Mark Stone",
-]
 
 test "an ending is attached whatever its case, unless it brings its own space" {
   ending = each("son", "Smith", " Smith")
@@ -158,14 +149,6 @@ test "a space can't be the only invented letter before an ending, and uses up no
   expect not texts(batch).has("Mary Wilson") and shortfall_of(batch).attempts == 3000
   expect shortfall_of(batch).rejections == Map.of_pairs([(Filter.repeat, 3000 - texts(batch).size)])
 }
-
-const greek_towns: List<Text> = [
-  "Αθήνα", "Βόλος", "Πάτρα", "Λάρισα", "Χανιά", "Καβάλα", "Τρίπολη", "Κοζάνη",
-]
-
-const hebrew_towns: List<Text> = [
-  "ירושלים", "חולון", "אשקלון", "חיפה", "נתניה", "אשדוד", "רחובות", "עפולה",
-]
 
 fn is_final(letter: Char) -> Bool {
   letter is 'ς' | '\u{5da}' | '\u{5dd}' | '\u{5df}' | '\u{5e3}' | '\u{5e5}'
@@ -503,7 +486,7 @@ const villes = Request {
 }
 
 test "a cluster can end at a join as it ends an example, and an unsayable name can come later" {
-  var smith = Generator(Model.learn(english_towns()), Rules { distance: 0 }), rng = random.new(1)
+  var smith = Generator(Model.learn(english_towns), Rules { distance: 0 }), rng = random.new(1)
   sayable = texts(smith.invent(villes, edit rng))
   expect sayable.size < 100 and sayable.has("Sandville") and sayable.has("Sathville")
   expect not sayable.has("Sashville") and not sayable.has("Salkville")
@@ -514,7 +497,7 @@ test "a cluster can end at a join as it ends an example, and an unsayable name c
 
 test "a list in a blend lends its clusters unless its weight is 0" {
   weight = each(1.0, 0.0)
-  blend = Model.blend([Style { names: english_towns() }, Style { names: ["Nash"], weight }])
+  blend = Model.blend([Style { names: english_towns }, Style { names: ["Nash"], weight }])
   var smith = Generator(blend, Rules { distance: 0 }), rng = random.new(1)
   expect texts(smith.invent(villes, edit rng)).has("Sashville") == (weight > 0.0)
 }
@@ -523,28 +506,27 @@ fn has_vowel_third(name: Str) -> Bool { "aeiouy".has(name[2]) }
 
 test "a cluster that ends a name has no second chance" {
   request = Request { count: 20, length: :exactly(5), beginning: "Ma", ending: "ck", sayable: true }
-  names = texts(batch_of(request, Rules { distance: 0 }, english_towns()))
+  names = texts(batch_of(request, Rules { distance: 0 }, english_towns))
   expect names.size < 20 and names.has("Mayck") and names.all(name => has_vowel_third(name))
 }
 
 test "a cluster that's all in the beginning isn't judged" {
   request = Request { count: 20, beginning: "Sz", sayable: true }
-  names = texts(batch_of(request, Rules { distance: 0 }, english_towns()))
+  names = texts(batch_of(request, Rules { distance: 0 }, english_towns))
   expect names.size == 20 and names.all(name => has_vowel_third(name))
 }
 
 test "names in other scripts are all sayable" {
-  cities: List<Text> = ["東京", "大阪", "京都", "横浜", "名古屋", "札幌", "神戸", "福岡"]
-  batch = batch_of(Request { count: 30, sayable: true }, Rules { distance: 0 }, cities)
+  batch = batch_of(Request { count: 30, sayable: true }, Rules { distance: 0 }, kanji_cities)
   expect batch is :full(_)
-    and batch == batch_of(Request { count: 30 }, Rules { distance: 0 }, cities)
+    and batch == batch_of(Request { count: 30 }, Rules { distance: 0 }, kanji_cities)
 }
 
 fn is_consonant(letter: Char) -> Bool { not "aeiouy".chars.has(letter) }
 
 test "sayable towns start and end as the examples do, and none scores below the lowest" {
   request = Request { count: 5000, sayable: true, lowest_score: 0.25 }
-  :full(names) = batch_of(request, examples: english_towns()) else panic("the batch is short")
+  :full(names) = batch_of(request, examples: english_towns) else panic("the batch is short")
   for name in names {
     text = name.text.lower_ascii()
     (start, _) = unicode.split_prefix_where(text, is_consonant)
@@ -556,10 +538,10 @@ test "sayable towns start and end as the examples do, and none scores below the 
 }
 
 test "a name whose score is the lowest score is given" {
-  learned = Model.learn(english_towns())
+  learned = Model.learn(english_towns)
   lowest_score = learned.score("Brada")
   request = Request { count: 10, length: :exactly(5), beginning: "B", ending: "ada", lowest_score }
-  expect texts(batch_of(request, Rules { distance: 0 }, english_towns())) == ["Brada"]
+  expect texts(batch_of(request, Rules { distance: 0 }, english_towns)) == ["Brada"]
   expect learned.score("Beada") < lowest_score
 }
 
@@ -590,7 +572,7 @@ test "a tie between standards goes to the first, after a ban and before a copy" 
 
 test "banning the examples keeps out a name that only adds to one, which no standard does" {
   request = Request { count: 200, ending: "bury", sayable: true, lowest_score: 0.25 }
-  examples = english_towns()
+  examples = english_towns
   unbanned = texts(batch_of(request, examples: examples))
   expect unbanned.any(name => examples.any(town => name.starts_with(town)))
 
@@ -653,13 +635,12 @@ test "a user name's beginning and ending lose only their whitespace and capitals
 }
 
 test "towns can be user names, and a script with no capitals is left as it is" {
-  expect texts(user_batch(Request { count: 5 }, english_towns()))
+  expect texts(user_batch(Request { count: 5 }, english_towns))
     == ["citharter", "barlbord", "abanrich", "aylkenhex", "hexhard"]
 
-  cities: List<Text> = ["東京", "大阪", "京都", "横浜", "名古屋", "札幌", "神戸", "福岡"]
-  batch = user_batch(Request { count: 30 }, cities, Rules { distance: 0 })
+  batch = user_batch(Request { count: 30 }, kanji_cities, Rules { distance: 0 })
   expect batch is :full(_)
-  expect batch == batch_of(Request { count: 30 }, Rules { distance: 0 }, cities, seed: 7)
+  expect batch == batch_of(Request { count: 30 }, Rules { distance: 0 }, kanji_cities, seed: 7)
 }
 
 test "a request for user names comes back empty, or fails, as any other would" {
@@ -720,12 +701,10 @@ test "no user name is near an example's, and the names before the first that wou
   }
 }
 
-const irish: List<Text> = ["O’Neil", "O’Brien", "O’Connor", "Murphy", "Kelly", "Walsh"]
-
 test "a ban finds its fragment with another apostrophe, space or hyphen" {
   pasted_people = people.map(name => name.replace(" ", "\u{a0}"))
   (examples, count, typed, pasted) = each(
-    (irish, 200, "o'neil", "o’neil"),
+    (irish_surnames, 200, "o'neil", "o’neil"),
     (pasted_people, 500, "mary s", "mary\u{a0}s"),
     (people, 500, "d\u{2011}e", "d-e"),
   )
@@ -738,21 +717,22 @@ test "a ban finds its fragment with another apostrophe, space or hyphen" {
 
 test "an example isn't copied with another apostrophe" {
   request = Request { count: 500, beginning: "O'" }
-  names = texts(batch_of(request, Rules { distance: 0 }, irish, seed: 7))
+  names = texts(batch_of(request, Rules { distance: 0 }, irish_surnames, seed: 7))
   expect names.size == 500 and names.all(name => name.starts_with("O'"))
   expect not names.any(name => ["o'neil", "o'brien", "o'connor"].has(name.lower_ascii()))
 }
 
 test "another apostrophe doesn't take a name further from one that's taken" {
-  expect texts(batch_of(Request { count: 32 }, examples: irish, seed: 7)).has("O’Neilsy")
+  expect texts(batch_of(Request { count: 32 }, examples: irish_surnames, seed: 7)).has("O’Neilsy")
 
-  names = texts(batch_of(Request { count: 200 }, Rules { taken: ["O'Neilsey"] }, irish, seed: 7))
+  names =
+    texts(batch_of(Request { count: 200 }, Rules { taken: ["O'Neilsey"] }, irish_surnames, seed: 7))
   expect names.size == 200 and not names.has("O’Neilsy")
 }
 
 test "the space that ends a ban still counts" {
   rules = Rules { banned: [each("", "hex ", "hex\t")] }
-  expect texts(batch_of(Request { count: 5 }, rules, english_towns(), seed: 7))
+  expect texts(batch_of(Request { count: 5 }, rules, english_towns, seed: 7))
     == ["Citharter", "Barlbord", "Abanrich", "Aylkenhex", "Hexhard"]
 }
 
@@ -771,9 +751,9 @@ fn first_names_and(places: List<Text>, weights: (F64, F64)) -> List<Text> {
 
 test "a list in capitals only puts a blend in capitals if it's the heavier" {
   weights = each((3.0, 2.0), (1.0, 1.0), (2.0, 3.0))
-  usual = first_names_and(english_towns(), weights)
+  usual = first_names_and(english_towns, weights)
   expect usual.size == 500
-  expect first_names_and(english_towns().map(town => town.upper_ascii()), weights)
+  expect first_names_and(english_towns.map(town => town.upper_ascii()), weights)
     == if weights.0 < weights.1 { usual.map(name => name.upper_ascii()) } else { usual }
 }
 
@@ -782,12 +762,12 @@ fn names_after(beginning: Str, examples: [Text], seed: Int = 7) -> List<Text> {
 }
 
 test "one example with a space doesn't take over a beginning that ends in one" {
-  names = names_after("New ", english_towns() + ["St Ives"], each(1..=10))
+  names = names_after("New ", english_towns + ["St Ives"], each(1..=10))
   expect names.size == 200 and names.count(name => name.starts_with("New I")) <= 30
 }
 
 test "nor does it take the next word's capital away" {
-  names = names_after("New ", english_towns() + ["Newcastle upon Tyne"])
+  names = names_after("New ", english_towns + ["Newcastle upon Tyne"])
   expect names.size == 200 and names.count(name => name[4] is 'a'..='z') <= 30
 }
 
@@ -795,12 +775,12 @@ test "a seed keeps its names after a word break that every example has, or none"
   doctors = names_after("Dr ", people)
   expect doctors[..2] == ["Dr Jarahompsone", "Dr Hughevan"]
   expect digest(doctors) == "4fd28d976ebab432"
-  expect digest(names_after("New ", english_towns())) == "6bc12d62b9718893"
-  expect digest(names_after("New-", english_towns() + ["St Ives"])) == "95ea9dbdc3ecf5c0"
+  expect digest(names_after("New ", english_towns)) == "6bc12d62b9718893"
+  expect digest(names_after("New-", english_towns + ["St Ives"])) == "95ea9dbdc3ecf5c0"
 }
 
 test "a text's score still goes by the one example that has its space" {
-  learned = Model.learn(english_towns() + ["St Ives"])
+  learned = Model.learn(english_towns + ["St Ives"])
   expect learned.score("New Ives") == 0.0934295441736768
   expect learned.score("New Ashford") == 0.09665646369519938
 }

@@ -1,5 +1,5 @@
 import random
-import ./helpers { towns }
+import ./samples { towns }
 
 fn drafts(request: Request, examples: [Text] = towns) -> List<Text> {
   learned = Model.learn(examples)
