@@ -1,5 +1,5 @@
 import unicode
-import ./helpers { changeable_letters, plain_stripped, runs_of, spellings }
+import ./helpers { changeable_letters, pieces_of, plain_stripped, runs_of, spelled, spellings }
 
 fn is_forbidden(name: Str, fragments: [Text]) -> Bool { Bans(fragments).forbids(name) }
 
@@ -64,35 +64,34 @@ test "any run of a name's letters bans it in any spelling, whatever stands besid
   }
 }
 
-type Letter = Int where 0 <= it < 3
+const pieces = pieces_of("abé")
 
-fn spelled(word: [Letter]) -> Text { word.map(letter => ["a", "b", "é"][letter]).join("") }
+type Piece = Int where 0 <= it < 3
+type Word = List<Piece>
 
-test "it agrees with looking for each fragment" (name: List<Letter>, banned: List<List<Letter>>) {
-  fragments = banned.map(fragment => spelled(fragment))
-  expected = fragments.any(fragment => fragment != "" and spelled(name).contains(fragment))
-  expect is_forbidden(spelled(name), fragments) == expected
+test "it agrees with looking for each fragment" (word: Word, banned: List<Word>) {
+  name = spelled(word, pieces)
+  fragments = banned.map(fragment => spelled(fragment, pieces))
+  expected = fragments.any(fragment => fragment != "" and name.contains(fragment))
+  expect is_forbidden(name, fragments) == expected
 }
 
 // What a file adds to a line, and then what a fragment keeps, though some of it is as hard to see.
 const file_marks = "\u{feff}\r\n"
-const line_pieces = "\u{feff}\r\na \t\u{200d}"
+const line_pieces = pieces_of("\u{feff}\r\na \t\u{200d}")
 
 type LinePiece = Int where 0 <= it < 7
 type Line = List<LinePiece> where it.size <= 5
-
-fn line_of(line: [LinePiece]) -> Text {
-  line.map(piece => "{line_pieces.char_list()[piece]}").join("")
-}
 
 fn with_plain_spaces(text: Str) -> Text {
   text.replace("\r", " ").replace("\n", " ").replace("\t", " ")
 }
 
 test "a line bans just what's between the marks that a file adds" (line: Line, other: Line) {
-  fragment = with_plain_spaces(plain_stripped(line_of(line), file_marks))
-  for name in runs_of(line_of(line)) + [line_of(other)] {
+  ban = spelled(line, line_pieces)
+  fragment = with_plain_spaces(plain_stripped(ban, file_marks))
+  for name in runs_of(ban) + [spelled(other, line_pieces)] {
     has_it = fragment != "" and with_plain_spaces(name).contains(fragment)
-    expect is_forbidden(name, [line_of(line)]) == has_it
+    expect is_forbidden(name, [ban]) == has_it
   }
 }

@@ -1,6 +1,6 @@
 // Compares whole batches with a plain version of the rules. The plain version knows its few letters
 // from the lists below, so it shares neither the package's folding nor Unicode's tables.
-import ./helpers { plain_distance, plain_stripped, runs_of }
+import ./helpers { plain_distance, plain_stripped, runs_of, spelled }
 import ./model { Style }
 import ./request { Length, Span }
 
@@ -198,10 +198,6 @@ fn span_of(pair: (Few, Few)) -> Span {
   if spread == 0 { :exactly(low + 1) } else { :between(low, low + spread) }
 }
 
-fn spelled(word: [Piece]) -> Text { word.map(piece => pieces[piece]).join("") }
-
-fn all_spelled(words: [Word]) -> List<Text> { words.map(word => spelled(word)) }
-
 const attempt_limit = 12
 
 test "batches from a blend agree with the plain rules, name by name and count by count" (
@@ -274,8 +270,11 @@ fn compare_batches(
   user_names: [Bool],
   seed: Int,
 ) {
-  var styles =
-    lists.map(((words, weight)) => Style { names: all_spelled(words), weight: F64(weight) })
+  var styles = lists.map(((words, weight)) => Style {
+    names: words.map(word => spelled(word, pieces)),
+    weight: F64(weight),
+  })
+
   styles.push(Style { names: ["Sı", "ıé", "Eß"] })
   examples = styles.flat_map(style => style.names).filter(name => plain_trimmed(name) != "")
   logins = examples.map(name => plain_user_name(name))
@@ -285,13 +284,19 @@ fn compare_batches(
     .map(name => plain_letters(name).size)
     .sorted()
 
-  rules = Rules { distance, banned: all_spelled(banned), taken: all_spelled(taken) }
+  rules = Rules {
+    distance,
+    banned: banned.map(word => spelled(word, pieces)),
+    taken: taken.map(word => spelled(word, pieces)),
+  }
+
   learned = Model.blend(styles, 1 + more_order)
   var smith = Generator(learned, rules), rng = random.new(seed), same_rng = random.new(seed)
   var earlier = rules.taken.filter(name => plain_trimmed(name) != "")
   var people = earlier
   for at, ask in asks {
-    (beginning, ending) = ask.frame.map(frame => (spelled(frame.0), spelled(frame.1))) else ("", "")
+    (beginning, ending) =
+      ask.frame.map(frame => (spelled(frame.0, pieces), spelled(frame.1, pieces))) else ("", "")
     fixed = plain_joined(beginning).char_count() + plain_joined(ending).char_count()
     least = fixed + ask.extra
     (length, low, high) = match ask.span {

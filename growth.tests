@@ -1,16 +1,7 @@
 import random
+import ./chain { chain_of, context_of }
 
 const lowered_towns = ["ashford", "bedford", "stafford", "ashton", "boston", "dover", "st ives"]
-
-fn chain_of(names: [Str], order: chain.Order = 3) -> Chain {
-  var habits = Chain(order)
-  for name in names { habits.learn(name.char_list(), 1.0) }
-  habits
-}
-
-fn context_of(habits: Chain, beginning: Str) -> ContextId {
-  habits.after_all(chain.start, beginning.char_list())
-}
 
 fn middles(
   habits: Chain,

@@ -1,5 +1,14 @@
-// Plain versions to test against. They call none of the package's code.
+// Plain versions to test against, and other helpers that tests share. They call none of the
+// package's code.
 import unicode
+
+// A generated word is a list of positions among a few pieces, so that words often collide.
+pub fn spelled(word: [Int], pieces: [Text]) -> Text { word.map(at => pieces[at]).join("") }
+
+// Each of a text's characters, as a text of its own.
+pub fn pieces_of(text: Str) -> List<Text> { text.chars.map(letter => "{letter}") }
+
+pub fn is_about(a: F64, b: F64) -> Bool { (a - b).abs() < 1e-12 }
 
 // The textbook table of edit distances.
 pub fn plain_distance(a: [Char], b: [Char]) -> Int {
@@ -55,7 +64,7 @@ pub fn spellings(text: Str) -> List<Text> {
 
 // Every run of a text's letters, where an accent that isn't joined is a letter of its own.
 pub fn runs_of(text: Str) -> List<Text> {
-  all = text.chars.map(letter => "{letter}")
+  all = pieces_of(text)
   var runs = List<Text>()
   for from in 0..all.size {
     for to in from + 1..=all.size { runs.push(all[from..to].join("")) }

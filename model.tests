@@ -1,12 +1,11 @@
 import unicode
+import ./helpers { is_about }
 
 const fords_and_tons: List<Text> = [
   "Ashford", "Bedford", "Bradford", "Stafford", "Ashton", "Boston",
 ]
 
 const islands: List<Text> = ["Oahu", "Maui", "Kauai", "Lanai", "Molokai"]
-
-fn is_about(a: F64, b: F64) -> Bool { (a - b).abs() < 1e-9 }
 
 fn blend_of(ford_weight: F64, island_weight: F64) -> Model {
   Model.blend([

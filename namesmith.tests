@@ -2,7 +2,7 @@ import codec
 import random
 import sha256
 import unicode
-import ./helpers { plain_distance }
+import ./helpers { pieces_of, plain_distance, spelled }
 import ./samples {
   english_towns, greek_towns, hebrew_towns, irish_surnames, kanji_cities, people, readme_towns,
   towns,
@@ -294,15 +294,15 @@ test "a blend's names follow its weights" {
 }
 
 // With only three letters, names often collide, and fragments often form across a join.
-type Letter = Int where 0 <= it < 3
-type Word = List<Letter> where 1 <= it.size <= 5
-type Affix = List<Letter> where it.size <= 2
+const pieces = pieces_of("aBc")
+
+type Piece = Int where 0 <= it < 3
+type Word = List<Piece> where 1 <= it.size <= 5
+type Affix = List<Piece> where it.size <= 2
 type Few = Int where 0 <= it <= 3
 type Ask { count: Few, beginning: Affix, ending: Affix, shortest: Few, spread: Few }
 type Words = List<Word> where it.size <= 4
 type Asks = List<Ask> where it.size <= 5
-
-fn spelled(word: [Letter]) -> Text { word.map(letter => ["a", "B", "c"][letter]).join("") }
 
 fn distance_between(a: Str, b: Str) -> Int {
   plain_distance(a.lower_ascii().char_list(), b.lower_ascii().char_list())
@@ -316,17 +316,17 @@ test "every rule holds over a run of batches" (
   asks: Asks,
   seed: Int,
 ) {
-  examples = more.map(word => spelled(word)) + ["abc"]
+  examples = more.map(word => spelled(word, pieces)) + ["abc"]
   rules = Rules {
     distance,
-    banned: banned.map(word => spelled(word)),
-    taken: taken.map(word => spelled(word)),
+    banned: banned.map(word => spelled(word, pieces)),
+    taken: taken.map(word => spelled(word, pieces)),
   }
 
   var smith = Generator(Model.learn(examples), rules), rng = random.new(seed)
   var known = examples + rules.taken
   for ask in asks {
-    (beginning, ending) = (spelled(ask.beginning), spelled(ask.ending))
+    (beginning, ending) = (spelled(ask.beginning, pieces), spelled(ask.ending, pieces))
     shortest = beginning.size + ending.size + 1 + ask.shortest
     length = Length.between(shortest, shortest + ask.spread)
     request = Request { count: ask.count, length, beginning, ending, max_attempts: 20 }
@@ -351,12 +351,13 @@ test "every rule holds over a run of batches" (
   }
 }
 
+const pads = pieces_of("\u{feff} \r\n\u{a0}")
+
 type Pad = Int where 0 <= it < 5
 type Padding = List<Pad> where it.size <= 3
 
 fn padded(name: Str, sides: (Padding, Padding)) -> Text {
-  pads = ["\u{feff}", " ", "\r", "\n", "\u{a0}"]
-  sides.0.map(pad => pads[pad]).join("") + name + sides.1.map(pad => pads[pad]).join("")
+  spelled(sides.0, pads) + name + spelled(sides.1, pads)
 }
 
 test "no mix of whitespace and byte order marks around a name changes anything" (
@@ -366,8 +367,8 @@ test "no mix of whitespace and byte order marks around a name changes anything" 
   distance: Few,
   seed: Int,
 ) {
-  examples = more.map(word => spelled(word)) + ["abc", ""]
-  rules = Rules { distance, taken: taken.map(word => spelled(word)) + [""] }
+  examples = more.map(word => spelled(word, pieces)) + ["abc", ""]
+  rules = Rules { distance, taken: taken.map(word => spelled(word, pieces)) + [""] }
   padded_examples = examples.map(name => padded(name, sides))
   padded_rules = Rules { distance, taken: rules.taken.map(name => padded(name, sides)) }
   request = Request { count: 10, max_attempts: 20 }

@@ -1,4 +1,4 @@
-import ./helpers { plain_distance }
+import ./helpers { pieces_of, plain_distance, spelled }
 
 // The least distance at which a set of just `word` has something near `query`.
 fn distance_found(word: Str, query: Str) -> Size {
@@ -22,18 +22,20 @@ test distance_found {
 
 expect not Words().has_near([], 9)
 
-type Letter = Int where 0 <= it < 3
-type Word = List<Letter> where it.size <= 7
+const pieces = pieces_of("abc")
+
+type Piece = Int where 0 <= it < 3
+type Word = List<Piece> where it.size <= 7
 type Distance = Int where 0 <= it <= 4
 
-fn spelled(word: Word) -> List<Char> { word.map(letter => ['a', 'b', 'c'][letter]) }
-
 test "it agrees with measuring every word" (added: List<Word>, query: Word, distance: Distance) {
+  wanted = spelled(query, pieces).char_list()
   var words = Words(), is_near = false
   for word in added {
-    words.add(spelled(word))
-    if plain_distance(spelled(word), spelled(query)) <= distance { is_near = true }
-    expect words.has_near(spelled(query), distance) == is_near
+    spelling = spelled(word, pieces).char_list()
+    words.add(spelling)
+    if plain_distance(spelling, wanted) <= distance { is_near = true }
+    expect words.has_near(wanted, distance) == is_near
   }
 }
 

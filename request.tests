@@ -1,4 +1,5 @@
 import random
+import ./helpers { pieces_of, spelled }
 import ./samples { towns }
 
 fn drafts(request: Request, examples: [Text] = towns) -> List<Text> {
@@ -189,15 +190,11 @@ test "a final letter is only let off by a learned example that has it before a l
   expect names == Set.of(["az", "ςz"])
 }
 
-const sigma_pieces = "ΣΣαz明 -7'"
+const sigma_pieces = pieces_of("ΣΣαz明 -7'")
 
 type SigmaPiece = Int where 0 <= it < 9
 type SigmaWord = List<SigmaPiece> where it.size <= 4
 type SigmaWords = List<SigmaWord> where it.size <= 3
-
-fn with_sigmas(word: [SigmaPiece]) -> Text {
-  word.map(piece => "{sigma_pieces.char_list()[piece]}").join("")
-}
 
 // Writes each Σ as σ, and then mends those that are between a letter and anything else.
 fn in_small_letters(text: Str) -> Text {
@@ -215,13 +212,13 @@ test "a Σ counts as the small letter that would be written there" (
   words: SigmaWords,
   text: SigmaWord,
 ) {
-  examples = words.map(word => with_sigmas(word)) + ["ασα", "αzς", "zς α"]
+  examples = words.map(word => spelled(word, sigma_pieces)) + ["ασα", "αzς", "zς α"]
   small_examples = examples.map(example => in_small_letters(example))
-  score = Model.learn(examples).score(with_sigmas(text))
-  expect score == Model.learn(small_examples).score(in_small_letters(with_sigmas(text)))
+  capitals = spelled(text, sigma_pieces)
+  score = Model.learn(examples).score(capitals)
+  expect score == Model.learn(small_examples).score(in_small_letters(capitals))
 
   // An ending comes after a letter, and a beginning may well go on with one.
-  capitals = with_sigmas(text)
   small_ending = in_small_letters("α" + capitals).trim_prefix("α")
   for (request, small) in [
     (Request { count: 20, ending: capitals }, Request { count: 20, ending: small_ending }),
@@ -344,17 +341,16 @@ type Word = List<Pick> where it.size <= 4
 type Words = List<Word> where 1 <= it.size <= 3
 type Affix = List<Pick> where it.size <= 2
 
-fn spelled(word: [Pick]) -> Text { word.map(pick => "{few_letters.char_list()[pick]}").join("") }
-
 test "every draft is joined soundly, and a length is out of reach only if none could be" (
   words: Words,
   frame: (Affix, Affix),
 ) {
-  examples: List<Text> = words.map(word => copy spelled(word).trim())
+  pieces = pieces_of(few_letters)
+  examples: List<Text> = words.map(word => copy spelled(word, pieces).trim())
   taught = examples.filter(example => example.chars.any(letter => free_letters.chars.has(letter)))
   if taught.is_empty() { return }
 
-  (beginning, ending) = (spelled(frame.0), spelled(frame.1))
+  (beginning, ending) = (spelled(frame.0, pieces), spelled(frame.1, pieces))
   for extra in 1..=3 {
     length = beginning.char_count() + extra + ending.char_count()
     request = Request { count: 30, length: :exactly(length), beginning, ending }
