@@ -1,29 +1,11 @@
-import codec
 import random
-import sha256
 import unicode
-import ./helpers { pieces_of, plain_distance, spelled }
+import ./helpers { pieces_of, spelled }
 import ./samples {
   english_towns, greek_towns, hebrew_towns, irish_surnames, kanji_cities, people, readme_towns,
   towns,
 }
-
-fn batch_of(
-  request: Request,
-  rules: Rules = Rules {},
-  examples: [Text] = towns,
-  seed: Int = 1,
-) -> Batch {
-  var smith = Generator(Model.learn(examples), rules), rng = random.new(seed)
-  smith.invent(request, edit rng)
-}
-
-fn texts(batch: Batch) -> List<Text> { batch.names_so_far().map(name => name.text) }
-
-fn shortfall_of(batch: Batch) -> Shortfall {
-  :short(shortfall) = batch else panic("the batch is full")
-  shortfall
-}
+import ./test/batches { batch_of, digest, distance_between, shortfall_of, texts }
 
 test "a full batch has as many names as were asked for, each with its score" {
   count = each(0, 1, 100)
@@ -69,44 +51,6 @@ test "a new generator can carry on from the names that an old one gave" {
 
   second = texts(batch_of(Request { count: 20 }, Rules { taken: smith.given() }, seed: 1))
   expect Set.of(first + second).size == 40
-}
-
-test "a banned fragment can't form across the beginning or the ending" {
-  // These bans take nine names in ten, so the batch needs more attempts than most.
-  request = Request { count: 40, beginning: "Bo", ending: "ord", max_attempts: 50_000 }
-  unbanned = texts(batch_of(request))
-  expect unbanned.any(name => name.starts_with("Bos"))
-    and unbanned.any(name => name.ends_with("ford"))
-
-  names = texts(batch_of(request, Rules { banned: ["BOS", "fo"] }))
-  expect names.size == 40 and not names.any(name => name.contains("Bos") or name.contains("fo"))
-}
-
-test "a banned fragment inside the beginning gives an empty batch that blames the ban" {
-  shortfall =
-    shortfall_of(batch_of(Request { count: 2, beginning: "Mud" }, Rules { banned: ["ud"] }))
-  expect shortfall.names.is_empty() and shortfall.top_filter() == :banned
-  expect "{shortfall}" == "made 0 of 2 names in 200 attempts, of which 200 had a banned fragment"
-}
-
-test "a ban in small letters stops the capital too, whatever accent follows it" {
-  // Unicode can join this line to a small h, but not to a capital.
-  examples: List<Text> = ["H\u{331}olon", "H\u{331}adera", "Eilat", "Arad", "Ramla", "Lod"]
-  names = texts(batch_of(Request { count: 50 }, Rules { banned: [each("H", "h")] }, examples))
-  expect names.size == 50 and not names.any(name => name.contains("H"))
-}
-
-fn batch_without(banned: List<Text>) -> Batch {
-  batch_of(Request { count: 200 }, Rules { banned }, readme_towns)
-}
-
-test "a ban that was read with a byte order mark or a line's end still bans" {
-  expect texts(batch_without([])).any(name => name.contains("ton"))
-  expect batch_without([each("\u{feff}ton", "ton\r\n")]) == batch_without(["ton"])
-}
-
-test "a ban keeps its spaces, and bans nothing if it's only a byte order mark or a line's end" {
-  expect batch_without([each("\u{feff}", "\r", " ton")]) == batch_without([])
 }
 
 fn english_batch(before_first: Str) -> Batch {
@@ -303,10 +247,6 @@ type Few = Int where 0 <= it <= 3
 type Ask { count: Few, beginning: Affix, ending: Affix, shortest: Few, spread: Few }
 type Words = List<Word> where it.size <= 4
 type Asks = List<Ask> where it.size <= 5
-
-fn distance_between(a: Str, b: Str) -> Int {
-  plain_distance(a.lower_ascii().char_list(), b.lower_ascii().char_list())
-}
 
 test "every rule holds over a run of batches" (
   more: Words,
@@ -571,16 +511,6 @@ test "a tie between standards goes to the first, after a ban and before a copy" 
   }
 }
 
-test "banning the examples keeps out a name that only adds to one, which no standard does" {
-  request = Request { count: 200, ending: "bury", sayable: true, lowest_score: 0.25 }
-  examples = english_towns
-  unbanned = texts(batch_of(request, examples: examples))
-  expect unbanned.any(name => examples.any(town => name.starts_with(town)))
-
-  names = texts(batch_of(request, Rules { banned: examples }, examples))
-  expect names.size == 200 and not names.any(name => examples.any(town => name.contains(town)))
-}
-
 const test_users = Request {
   count: 5,
   words: :exactly(2),
@@ -690,9 +620,6 @@ test "an example's own user name isn't given out" {
   expect texts(batch) == ["maryannanes", "maryaryanns", "maryaryannes"]
 }
 
-// Pins a list of names that's too long to write out.
-fn digest(names: [Text]) -> Text { codec.hex(sha256.sha256(names.join("\n"))).first_bytes(16) }
-
 test "no user name is near an example's, and the names before the first that would be are kept" {
   logins = texts(user_batch(Request { count: 5000 }))
   expect logins.size == 5000 and not logins.has("peterjonhes")
@@ -700,20 +627,6 @@ test "no user name is near an example's, and the names before the first that wou
   for person in people {
     expect logins.all(login => distance_between(login, person.replace(" ", "")) > 1)
   }
-}
-
-test "a ban finds its fragment with another apostrophe, space or hyphen" {
-  pasted_people = people.map(name => name.replace(" ", "\u{a0}"))
-  (examples, count, typed, pasted) = each(
-    (irish_surnames, 200, "o'neil", "o’neil"),
-    (pasted_people, 500, "mary s", "mary\u{a0}s"),
-    (people, 500, "d\u{2011}e", "d-e"),
-  )
-
-  names = texts(batch_of(Request { count }, Rules { banned: [typed] }, examples, seed: 7))
-    .map(name => name.lower_ascii())
-  expect names.size == count
-  expect not names.any(name => name.contains(typed) or name.contains(pasted))
 }
 
 test "an example isn't copied with another apostrophe" {
@@ -729,12 +642,6 @@ test "another apostrophe doesn't take a name further from one that's taken" {
   names =
     texts(batch_of(Request { count: 200 }, Rules { taken: ["O'Neilsey"] }, irish_surnames, seed: 7))
   expect names.size == 200 and not names.has("O’Neilsy")
-}
-
-test "the space that ends a ban still counts" {
-  rules = Rules { banned: [each("", "hex ", "hex\t")] }
-  expect texts(batch_of(Request { count: 5 }, rules, english_towns, seed: 7))
-    == ["Citharter", "Barlbord", "Abanrich", "Aylkenhex", "Hexhard"]
 }
 
 test "one long example in capitals doesn't put every name in capitals" {
