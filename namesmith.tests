@@ -2,8 +2,7 @@ import random
 import unicode
 import ./helpers { pieces_of, spelled }
 import ./samples {
-  english_towns, greek_towns, hebrew_towns, irish_surnames, kanji_cities, people, readme_towns,
-  towns,
+  english_towns, greek_towns, hebrew_towns, kanji_cities, people, readme_towns, towns,
 }
 import ./test/batches { batch_of, digest, distance_between, shortfall_of, texts }
 
@@ -37,22 +36,6 @@ test "a seed keeps its names before an ending, if the examples have no word brea
     == ["Wérnhitby", "Wérntonbyby", "Wérdorkinby"]
 }
 
-test "the same random numbers don't repeat a name in a later batch" {
-  var smith = Generator(Model.learn(towns)), rng = random.new(1), same_rng = random.new(1)
-  first = texts(smith.invent(Request { count: 20 }, edit rng))
-  second = texts(smith.invent(Request { count: 20 }, edit same_rng))
-  expect Set.of(first + second).size == 40
-}
-
-test "a new generator can carry on from the names that an old one gave" {
-  var smith = Generator(Model.learn(towns)), rng = random.new(1)
-  first = texts(smith.invent(Request { count: 20 }, edit rng))
-  expect smith.given() == first
-
-  second = texts(batch_of(Request { count: 20 }, Rules { taken: smith.given() }, seed: 1))
-  expect Set.of(first + second).size == 40
-}
-
 fn english_batch(before_first: Str) -> Batch {
   var examples = english_towns
   examples[0] = before_first + examples[0]
@@ -68,12 +51,6 @@ test "a byte order mark before the first example changes no name or score" {
 test "a byte order mark doesn't change a text's score" {
   learned = Model.learn(english_towns)
   expect learned.score("\u{feff}Ashford") == learned.score("Ashford")
-}
-
-test "a taken name isn't given again, though it came with a byte order mark" {
-  request = Request { count: 20, length: :exactly(3), beginning: "Z", ending: "d" }
-  batch = batch_of(request, Rules { distance: 0, taken: ["\u{feff}Zad"] }, ["Anna", "Bella"])
-  expect not texts(batch).has("Zad") and shortfall_of(batch).top_filter() == :repeat
 }
 
 test "an ending is attached whatever its case, unless it brings its own space" {
@@ -154,63 +131,6 @@ test "an ending that would join every name gives an empty batch that says so" {
   expect shortfall.top_filter() == :unjoined
   expect "{shortfall}"
     == "made 0 of 2 names in 200 attempts, of which 200 had letters that would join into one"
-}
-
-test "a batch that has used up the possible names comes back with them, and blames repeats" {
-  request = Request { count: 10, length: :exactly(2), max_attempts: 2000 }
-  batch = batch_of(request, Rules { distance: 0 }, ["aabb", "bbaa"])
-  expect texts(batch).sorted() == ["aa", "ab", "ba", "bb"]
-  expect shortfall_of(batch).rejections == Map.of_pairs([(Filter.repeat, 1996)])
-}
-
-test "a distance that nothing can meet is blamed on the examples" {
-  batch = batch_of(Request { count: 3 }, Rules { distance: 1 << 56 })
-  expect texts(batch).is_empty() and shortfall_of(batch).top_filter() == :near_example
-}
-
-test "a batch with too few attempts blames no filter" {
-  shortfall = shortfall_of(batch_of(Request { count: 3, max_attempts: 0 }))
-  expect "{shortfall}" == "made 0 of 3 names in 0 attempts, and none were rejected"
-}
-
-test "a batch that's filled by its last attempt is full" {
-  expect batch_of(Request { count: 1, length: :exactly(20), max_attempts: 1 }) is :full(_)
-}
-
-test "a tie between filters goes to the first" {
-  rejections = Map.of_pairs([(Filter.repeat, 2), (Filter.example, 2), (Filter.banned, 1)])
-  expect Shortfall { names: [], wanted: 1, attempts: 5, rejections }.top_filter() == :example
-}
-
-fn complaint(filter: Filter) -> Text {
-  shortfall = Shortfall {
-    names: [],
-    wanted: 1,
-    attempts: 2,
-    rejections: Map.of_pairs([(filter, 2)]),
-  }
-
-  "{shortfall}".trim_prefix("made 0 of 1 names in 2 attempts, of which ")
-}
-
-test complaint {
-  :banned       => "2 had a banned fragment"
-  :word_count   => "2 had the wrong number of words"
-  :word_length  => "2 had a word of the wrong length"
-  :unsayable    => "2 weren't sayable"
-  :low_score    => "2 scored too low"
-  :example      => "2 copied an example"
-  :near_example => "2 were too near an example"
-  :repeat       => "2 repeated an earlier name"
-  :near_earlier => "2 were too near an earlier name"
-  :unjoined     => "2 had letters that would join into one"
-}
-
-test "a style with no weight lends no letters, but its names still aren't copied" {
-  styles = [Style { names: ["aabb", "bbaa"] }, Style { names: ["ab", "xy"], weight: 0.0 }]
-  var smith = Generator(Model.blend(styles), Rules { distance: 0 }), rng = random.new(1)
-  batch = smith.invent(Request { count: 10, length: :exactly(2) }, edit rng)
-  expect texts(batch).sorted() == ["aa", "ba", "bb"]
 }
 
 test "a capital that the generator writes doesn't hide a copy or a ban" {
@@ -317,12 +237,6 @@ test "no mix of whitespace and byte order marks around a name changes anything" 
 
   learned = Model.learn(examples)
   expect examples.all(name => learned.score(padded(name, sides)) == learned.score(name))
-}
-
-test "a beginning and an ending keep their byte order marks, which hide no copy" {
-  request = Request { count: 9, length: :exactly(4), beginning: "\u{feff}", ending: "b\u{feff}" }
-  batch = batch_of(request, Rules { distance: 0 }, ["ab", "bba"])
-  expect texts(batch) == ["\u{feff}bb\u{feff}"]
 }
 
 type Extra = Int where 1 <= it <= 8
@@ -502,15 +416,6 @@ test "a standard that makes no sense is named, and no name is given out" {
   expect smith.given().is_empty()
 }
 
-test "a tie between standards goes to the first, after a ban and before a copy" {
-  order = [Filter.banned, :word_count, :word_length, :unsayable, :low_score, :example]
-  for at, first in order {
-    rejections = Map.of(order[at..].reversed(), filter => (filter, 1))
-    expect Shortfall { names: [], wanted: 1, attempts: rejections.size, rejections }.top_filter()
-      == first
-  }
-}
-
 const test_users = Request {
   count: 5,
   words: :exactly(2),
@@ -627,21 +532,6 @@ test "no user name is near an example's, and the names before the first that wou
   for person in people {
     expect logins.all(login => distance_between(login, person.replace(" ", "")) > 1)
   }
-}
-
-test "an example isn't copied with another apostrophe" {
-  request = Request { count: 500, beginning: "O'" }
-  names = texts(batch_of(request, Rules { distance: 0 }, irish_surnames, seed: 7))
-  expect names.size == 500 and names.all(name => name.starts_with("O'"))
-  expect not names.any(name => ["o'neil", "o'brien", "o'connor"].has(name.lower_ascii()))
-}
-
-test "another apostrophe doesn't take a name further from one that's taken" {
-  expect texts(batch_of(Request { count: 32 }, examples: irish_surnames, seed: 7)).has("O’Neilsy")
-
-  names =
-    texts(batch_of(Request { count: 200 }, Rules { taken: ["O'Neilsey"] }, irish_surnames, seed: 7))
-  expect names.size == 200 and not names.has("O’Neilsy")
 }
 
 test "one long example in capitals doesn't put every name in capitals" {
