@@ -1,0 +1,127 @@
+// Batches that come back as user names.
+import namesmith { Batch, Filter, Generator, Model, Request, Rules }
+import random
+import ../samples { english_towns, kanji_cities, people }
+import ./batches { batch_of, digest, distance_between, shortfall_of, texts }
+
+const test_users = Request {
+  count: 5,
+  words: :exactly(2),
+  word_length: :between(4, 8),
+  sayable: true,
+}
+
+fn user_batch(request: Request, examples: [Text] = people, rules: Rules = Rules {}) -> Batch {
+  batch_of(Request { ..request, user_names: true }, rules, examples, seed: 7)
+}
+
+fn scores(batch: Batch) -> List<F64> { batch.names_so_far().map(name => name.score) }
+
+// How they're written, and what goes by the person.
+
+test "a seed gives the same people as user names, with the same scores" {
+  logins = user_batch(test_users)
+  usual = batch_of(test_users, examples: people, seed: 7)
+  expect texts(logins)
+    == ["susarkwright", "sarahsmighus", "marahwrites", "marysmilen", "areterysmith"]
+  expect texts(usual)
+    == ["Susark Wright", "Sarah Smighus", "Marah Writes", "Mary Smilen", "Aretery Smith"]
+  expect scores(logins) == scores(usual)
+}
+
+test "user names are for one batch, and each name is listed as it came back" {
+  var smith = Generator(Model.learn(people)), rng = random.new(7)
+  logins = texts(smith.invent(Request { ..test_users, user_names: true }, edit rng))
+  usual = texts(smith.invent(Request { ..test_users, count: 3 }, edit rng))
+  expect usual == ["Susan Ston", "Helen Thon", "Mary Smighes"]
+  expect logins == texts(user_batch(test_users)) and smith.given() == logins + usual
+}
+
+test "a user name's length counts the space that was dropped" {
+  expect texts(user_batch(Request { ..test_users, count: 3, length: :exactly(12) }))
+    == ["annarkstone", "karyloyd-es", "peterenjone"]
+}
+
+test "a user name's standards go by the words that it had" {
+  request = Request {
+    count: 3,
+    beginning: "Dr ",
+    ending: " Jr",
+    words: :exactly(4),
+    word_length: :between(4, 8),
+  }
+
+  expect texts(user_batch(request))
+    == ["drwrilenthelsonjr", "drjomarkstoneterjr", "drjonsanwiteterjr"]
+}
+
+test "a user name's beginning and ending lose only their whitespace and capitals" {
+  request = Request { count: 2, beginning: "Émile\u{a0}", ending: " O'Neil-Day 2" }
+  expect texts(user_batch(request)) == ["émilestonelono'neil-day2", "émilejono'neil-day2"]
+}
+
+test "towns can be user names, and a script with no capitals is left as it is" {
+  expect texts(user_batch(Request { count: 5 }, english_towns))
+    == ["citharter", "barlbord", "abanrich", "aylkenhex", "hexhard"]
+
+  batch = user_batch(Request { count: 30 }, kanji_cities, Rules { distance: 0 })
+  expect batch is :full(_)
+  expect batch == batch_of(Request { count: 30 }, Rules { distance: 0 }, kanji_cities, seed: 7)
+}
+
+test "an accent that only joins a small letter costs no person, and is joined" {
+  request = Request { count: 20, beginning: "J\u{30c}" }
+  usual = texts(batch_of(request, examples: people, seed: 7))
+  expect usual.size == 20
+  expect texts(user_batch(request))
+    == usual.map(name => name.replace("J\u{30c}", "\u{1f0}").replace(" ", "").lower_ascii())
+}
+
+test "a request for user names comes back empty, or fails, as any other would" {
+  request = Request { count: 20, beginning: "Dr ", ending: " Jr", words: :exactly(1) }
+  shortfall = shortfall_of(user_batch(request))
+  expect shortfall.names.is_empty() and shortfall.attempts == 2000
+  expect shortfall.rejections == Map.of_pairs([(Filter.word_count, 2000)])
+  expect user_batch(Request { ..request, length: :exactly(6) }) fails :no_room
+}
+
+test "a short batch's names are user names too" {
+  request = Request { count: 10, length: :exactly(4), beginning: "X " }
+  batch = user_batch(request, ["Aabb", "Bbaa"], Rules { distance: 0 })
+  expect batch is :short(_) and texts(batch).sorted() == ["xaa", "xab", "xba", "xbb"]
+}
+
+// The rules on bans and copies hold for them too.
+
+test "dropping a space doesn't let a banned fragment into a user name" {
+  request = Request { count: 200 }
+  rules = Rules { banned: ["ysm"] }
+  expect texts(batch_of(request, rules, people, seed: 7)).any(name => name.contains("y Sm"))
+
+  logins = texts(user_batch(request, people, rules))
+  expect logins.size == 200 and not logins.any(login => login.contains("ysm"))
+}
+
+test "no two people share a user name, even in a run that carries on from another" {
+  examples: List<Text> = ["Ab Ba", "A Bab", "Abba"]
+  request = Request { count: 15, length: :between(4, 9), max_attempts: 20_000 }
+  first = texts(user_batch(request, examples, Rules { distance: 0 }))
+  second = texts(user_batch(request, examples, Rules { distance: 0, taken: first }))
+  expect first.size == 15 and second.size == 15
+  expect Set.of(first + second + ["abba"]).size == 31
+}
+
+test "an example's own user name isn't given out" {
+  batch =
+    user_batch(Request { count: 3 }, ["Mary Ann Smith", "Maryann Jones"], Rules { distance: 0 })
+  expect texts(batch) == ["maryannanes", "maryaryanns", "maryaryannes"]
+}
+
+test "no user name is near an example's, and the names before the first that would be are kept" {
+  logins = texts(user_batch(Request { count: 5000 }))
+  expect logins.size == 5000 and not logins.has("peterjonhes")
+  expect digest(logins[..1280]) == "91cd25ebf23df296" and logins[1280] == "hesanwright"
+  for person in people {
+    expect logins.all(login => distance_between(login, person.replace(" ", "")) > 1)
+  }
+}
