@@ -1,0 +1,41 @@
+// What a model takes from its lists, as its batches and scores show.
+import namesmith { Batch, Generator, Model, Request, Rules, Style }
+import random
+import ../samples { english_towns, towns }
+import ./batches { batch_of, texts }
+
+fn english_batch(before_first: Str) -> Batch {
+  var examples = english_towns
+  examples[0] = before_first + examples[0]
+  batch_of(Request { count: 5000 }, Rules { distance: 0 }, examples)
+}
+
+test "a blend's names follow its weights" {
+  styles = [
+    Style { names: towns, weight: 3.0 },
+    Style { names: ["Οία", "Άργος", "Πάτρα", "Βόλος"] },
+  ]
+  var smith = Generator(Model.blend(styles), Rules { distance: 0 }), rng = random.new(1)
+  names = texts(smith.invent(Request { count: 200 }, edit rng))
+  expect 20 < names.count(name => not name.bytes.is_ascii()) < 80
+}
+
+test "a list that's almost weightless can be the only way to a length" {
+  // The heavy list has no consonant, so every way to a final y has a chance as small as the weight.
+  weight = each(1e-100, 1e-300, 1e-320)
+  styles = [Style { names: ["Ao!?"] }, Style { names: ["Xy"], weight }]
+  var smith = Generator(Model.blend(styles), Rules { distance: 0 }), rng = random.new(1)
+  batch = smith.invent(Request { count: 9, length: :exactly(2) }, edit rng)
+  expect texts(batch).sorted() == ["Ay", "Oy"]
+}
+
+test "a byte order mark before the first example changes no name or score" {
+  unmarked = english_batch("")
+  expect unmarked is :full(_)
+  for mark in ["\u{feff}", " \u{feff} "] { expect english_batch(mark) == unmarked }
+}
+
+test "a byte order mark doesn't change a text's score" {
+  learned = Model.learn(english_towns)
+  expect learned.score("\u{feff}Ashford") == learned.score("Ashford")
+}
