@@ -69,7 +69,7 @@ const pieces = pieces_of("abé")
 type Piece = Int where 0 <= it < 3
 type Word = List<Piece>
 
-test "it agrees with looking for each fragment" (word: Word, banned: List<Word>) {
+test "bans agree with looking for each fragment" (word: Word, banned: List<Word>) {
   name = spelled(word, pieces)
   fragments = banned.map(fragment => spelled(fragment, pieces))
   expected = fragments.any(fragment => fragment != "" and name.contains(fragment))

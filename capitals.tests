@@ -33,7 +33,7 @@ test "every letter that's learned is written in the case of its place, if it has
   }
 }
 
-test "in a blend, the heavier list decides" {
+test "in a blend, the heavier list decides on capitals" {
   var capitals = Capitals()
   capitals.learn(["Bath"], 1.0)
   capitals.learn(["ely"], 2.0)

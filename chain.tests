@@ -10,7 +10,7 @@ pub fn context_of(chain: Chain, beginning: Str) -> ContextId {
   chain.after_all(start, beginning.char_list())
 }
 
-test "chances worked out by hand" {
+test "a chain's chances match those that were worked out by hand" {
   chain = chain_of(["ab", "ab", "ac"], 1)
   after_a = context_of(chain, "a")
 

@@ -212,7 +212,7 @@ test "batches from a blend agree with the plain rules, name by name and count by
   compare_batches(lists, banned, taken, distance, more_order, asks, [], [], seed)
 }
 
-test "so do batches that have standards, and the batches after them" (
+test "batches that have standards agree with the plain rules, as do those after them" (
   lists: Lists,
   banned: Words,
   taken: Words,
@@ -225,7 +225,7 @@ test "so do batches that have standards, and the batches after them" (
   compare_batches(lists, banned, taken, distance, more_order, asks, bars, [], seed)
 }
 
-test "so do batches of user names, among batches of other names" (
+test "batches of user names agree with the plain rules, among batches of other names" (
   lists: Lists,
   banned: Words,
   taken: Words,
@@ -245,7 +245,7 @@ fn word_of(text: Str) -> Word {
 }
 
 // Generated lists seldom have a space inside an example, and that's where user names collide.
-test "so do user names that are crowded with spaces" (
+test "user names that are crowded with spaces agree with the plain rules" (
   distance: Few,
   user_names: [Bool; 4],
   seed: Int,

@@ -1,3 +1,4 @@
+// The rules of the package as a whole. The files in test/ each take one subject further.
 import random
 import unicode
 import ./helpers { pieces_of, spelled }

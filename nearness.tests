@@ -28,7 +28,11 @@ type Piece = Int where 0 <= it < 3
 type Word = List<Piece> where it.size <= 7
 type Distance = Int where 0 <= it <= 4
 
-test "it agrees with measuring every word" (added: List<Word>, query: Word, distance: Distance) {
+test "the search agrees with measuring every word" (
+  added: List<Word>,
+  query: Word,
+  distance: Distance,
+) {
   wanted = spelled(query, pieces).char_list()
   var words = Words(), is_near = false
   for word in added {
@@ -39,7 +43,7 @@ test "it agrees with measuring every word" (added: List<Word>, query: Word, dist
   }
 }
 
-test "a very long word is no trouble" {
+test "a search doesn't follow a very long word to its end" {
   var words = Words()
   words.add(List.filled(200_000, 'a'))
   expect not words.has_near(['a', 'a'], 2)

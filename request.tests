@@ -99,7 +99,7 @@ test "a number of words has to allow a number above 0, even if no names are want
   for words in spans_with_a_positive { expect outcome(Request { count, words }) == "drafted" }
 }
 
-test "so does a word length" {
+test "a word length has to allow a number above 0" {
   for word_length in spans_with_no_positive {
     expect outcome(Request { count: 1, word_length }) == "the word length allows no number above 0"
   }
@@ -142,7 +142,12 @@ test "of several things that are wrong with a request, the first is named" {
 
 type Extra = Int where 1 <= it <= 6
 
-test "any text will do" (examples: List<Text>, beginning: Text, ending: Text, extra: Extra) {
+test "drafts have the shape that was asked for, from any examples, beginning and ending" (
+  examples: List<Text>,
+  beginning: Text,
+  ending: Text,
+  extra: Extra,
+) {
   first = unicode.nfc(beginning)
   last = unicode.nfc(ending)
   length = first.char_count() + last.char_count() + extra

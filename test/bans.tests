@@ -53,7 +53,7 @@ test "a ban keeps its spaces, and bans nothing if it's only a byte order mark or
   expect batch_without([each("\u{feff}", "\r", " ton")]) == batch_without([])
 }
 
-test "the space that ends a ban still counts" {
+test "a ban that ends in a space or a tab doesn't match the end of a name" {
   rules = Rules { banned: [each("", "hex ", "hex\t")] }
   expect texts(batch_of(Request { count: 5 }, rules, english_towns, seed: 7))
     == ["Citharter", "Barlbord", "Abanrich", "Aylkenhex", "Hexhard"]

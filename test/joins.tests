@@ -27,7 +27,7 @@ test "one example with a space doesn't take over a beginning that ends in one" {
   expect names.size == 200 and names.count(name => name.starts_with("New I")) <= 30
 }
 
-test "nor does it take the next word's capital away" {
+test "one example with a small letter after its space doesn't take the next word's capital away" {
   names = names_after("New ", english_towns + ["Newcastle upon Tyne"])
   expect names.size == 200 and names.count(name => name[4] is 'a'..='z') <= 30
 }
@@ -40,7 +40,7 @@ test "a seed keeps its names after a word break that every example has, or none"
   expect digest(names_after("New-", english_towns + ["St Ives"])) == "95ea9dbdc3ecf5c0"
 }
 
-test "a text's score still goes by the one example that has its space" {
+test "a text's score goes by the one example that has its space, whatever that one's share" {
   learned = Model.learn(english_towns + ["St Ives"])
   expect learned.score("New Ives") == 0.0934295441736768
   expect learned.score("New Ashford") == 0.09665646369519938

@@ -85,7 +85,7 @@ test "a word that's all the caller's is let off the word length" {
   }
 }
 
-test "test users have two words of 4 to 8 letters, and the next batch needn't" {
+test "a batch can ask for two words of 4 to 8 letters, and the next batch needn't" {
   var smith = Generator(Model.learn(people)), rng = random.new(1)
   request = Request { count: 500, words: :exactly(2), word_length: :between(4, 8), sayable: true }
   users = texts(smith.invent(request, edit rng)).map(name => words_of(name))

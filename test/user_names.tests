@@ -117,7 +117,7 @@ test "an example's own user name isn't given out" {
   expect texts(batch) == ["maryannanes", "maryaryanns", "maryaryannes"]
 }
 
-test "no user name is near an example's, and the names before the first that would be are kept" {
+test "no user name is near an example's own, and a seed keeps the names before such an attempt" {
   logins = texts(user_batch(Request { count: 5000 }))
   expect logins.size == 5000 and not logins.has("peterjonhes")
   expect digest(logins[..1280]) == "91cd25ebf23df296" and logins[1280] == "hesanwright"
