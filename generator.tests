@@ -2,7 +2,7 @@
 // from the lists below, so it shares neither the package's folding nor Unicode's tables.
 import ./helpers { plain_distance, plain_stripped, runs_of, spelled }
 import ./model { Style }
-import ./request { Length, Span }
+import ./request { Span }
 
 // These come to so few letters that names often collide. They have two cases, three and four, an
 // accent that's joined, typed apart and all alone, a letter that folds to two, a space, a
@@ -177,6 +177,90 @@ fn plain_user_name(name: Str) -> Text {
   plain_joined(small.map(letter => "{letter}").join(""))
 }
 
+// A plain version of a generator. It has the real drafts, and judges them by the rules above.
+type PlainGenerator {
+  learned: Model,
+  rules: Rules,
+  examples: List<Text>,
+  taught: List<Text>,
+
+  // The earlier names, as they were drafted and as they came back. Both start with the taken ones.
+  people: List<Text>,
+  texts: List<Text>,
+}
+
+fn PlainGenerator.new(styles: [Style], learned: Model, rules: Rules) -> PlainGenerator {
+  taken = rules.taken.filter(name => plain_trimmed(name) != "")
+  PlainGenerator {
+    learned,
+    rules,
+    examples: styles.flat_map(style => style.names).filter(name => plain_trimmed(name) != ""),
+    taught: styles.filter(style => style.weight > 0.0).flat_map(style => style.names),
+    people: taken,
+    texts: taken,
+  }
+}
+
+fn plain_fixed_length(wanted: Request) -> Int {
+  plain_joined(wanted.beginning).char_count() + plain_joined(wanted.ending).char_count()
+}
+
+// The shortest and the longest length that a request allows.
+fn PlainGenerator.lengths(self, wanted: Request) -> (Int, Int) {
+  sizes = @taught
+    .filter(name => name.chars.any(letter => letter is not ' ' | '\u{301}' | '\r' | '\u{feff}'))
+    .map(name => plain_letters(name).size)
+    .sorted()
+
+  match wanted.length {
+    :like_examples => (sizes[0], sizes[sizes.size - 1] + plain_fixed_length(wanted))
+    :exactly(length) => (length, length)
+    :between(low, high) => (low, high)
+  }
+}
+
+fn PlainGenerator.blame(self, person: Str, text: Str, wanted: Request) -> Filter? {
+  missed = plain_missed(person, @learned.score(person), wanted, @taught)
+  own_user_names = @examples.map(name => plain_user_name(name))
+  originals = if wanted.user_names { @examples + own_user_names } else { @examples }
+  broken = [
+    plain_blame(person, missed, @rules, @examples, @people),
+    plain_blame(text, none, @rules, originals, @texts),
+  ]
+
+  Filter.all.first_where(each => broken.has(each))
+}
+
+const attempt_limit = 12
+
+fn PlainGenerator.invent(edit self, wanted: Request, edit rng: Rng) -> Batch {
+  drafter = Drafter(@learned, wanted)
+  var names = List<Name>(), rejections = Map<Filter, Int>()
+  for _ in 0..attempt_limit {
+    if names.size == wanted.count { break }
+
+    person = drafter.draft(@learned, edit rng)
+    text = if wanted.user_names { plain_user_name(person) } else { person }
+    if @blame(person, text, wanted) is some(filter) {
+      rejections.increment(filter)
+    } else {
+      @people.push(person)
+      @texts.push(text)
+      names.push(Name { text, score: @learned.score(person) })
+    }
+  }
+
+  if names.size == wanted.count { return :full(names) }
+  :short(Shortfall { names, wanted: wanted.count, attempts: attempt_limit, rejections })
+}
+
+fn middle_of(name: Str, beginning: Str, ending: Str) -> Text? {
+  rest = try name.strip_prefix(plain_joined(beginning))
+  rest.strip_suffix(plain_joined(ending))
+}
+
+// What's generated for each run.
+
 type Piece = Int where 0 <= it < 18
 type Word = List<Piece> where it.size <= 3
 type Words = List<Word> where it.size <= 3
@@ -184,10 +268,47 @@ type Affix = List<Piece> where it.size <= 2
 type Few = Int where 0 <= it <= 2
 type Lists = List<(Words, Few)> where it.size <= 3
 
+// What a generator is made from. Each list comes with its weight.
+type Setup { lists: Lists, banned: Words, taken: Words, distance: Few, more_order: Few }
+
+fn Setup.styles(self) -> List<Style> {
+  generated = @lists.map(((words, weight)) => Style {
+    names: words.map(word => spelled(word, pieces)),
+    weight: F64(weight),
+  })
+
+  generated + [Style { names: ["Sı", "ıé", "Eß"] }]
+}
+
+fn Setup.rules(self) -> Rules {
+  Rules {
+    distance: @distance,
+    banned: @banned.map(word => spelled(word, pieces)),
+    taken: @taken.map(word => spelled(word, pieces)),
+  }
+}
+
 // `extra` is how many letters the least length leaves between the beginning and the ending.
 type Reach = like_examples | exactly | between(Few)
 type Ask { count: Few, frame: (Affix, Affix)?, span: Reach, extra: Few }
 type Asks = List<Ask> where 1 <= it.size <= 4
+
+fn Ask.request(self) -> Request {
+  var wanted = Request { count: 3 * @count, max_attempts: attempt_limit }
+  if @frame is some((beginning, ending)) {
+    wanted.beginning = spelled(beginning, pieces)
+    wanted.ending = spelled(ending, pieces)
+  }
+
+  least = plain_fixed_length(wanted) + @extra
+  wanted.length = match @span {
+    :like_examples => :like_examples
+    :exactly => :exactly(least)
+    :between(spread) => :between(least, least + spread)
+  }
+
+  wanted
+}
 
 // A request's standards. A pair is a range's low end and its spread.
 type Bar { words: (Few, Few)?, word_length: (Few, Few)?, sayable: Bool, tenths: Few? }
@@ -198,50 +319,74 @@ fn span_of(pair: (Few, Few)) -> Span {
   if spread == 0 { :exactly(low + 1) } else { :between(low, low + spread) }
 }
 
-const attempt_limit = 12
+// Each ask has the bar and the choice of user names at its own position, if there's one.
+fn requests_of(asks: Asks, bars: [Bar] = [], user_names: [Bool] = []) -> List<Request> {
+  var requests = asks.map(ask => ask.request())
+  for at, edit wanted in requests {
+    wanted.user_names = user_names.get(at) else false
+    bar = bars.get(at) else continue
+    wanted.words = bar.words.map(span_of)
+    wanted.word_length = bar.word_length.map(span_of)
+    wanted.sayable = bar.sayable
+    wanted.lowest_score = bar.tenths.map(tenths => F64(tenths) / 10.0)
+  }
+
+  requests
+}
+
+fn word_of(text: Str) -> Word {
+  text.chars.map(letter => pieces.find("{letter}") else panic("{letter} isn't a piece"))
+}
+
+// The comparisons.
+
+// The same random numbers give both generators the same drafts.
+fn compare_batches(setup: Setup, requests: [Request], seed: Int) {
+  learned = Model.blend(setup.styles(), 1 + setup.more_order)
+  var smith = Generator(learned, setup.rules()), rng = random.new(seed)
+  var plain = PlainGenerator(setup.styles(), learned, setup.rules()), same_rng = random.new(seed)
+  for wanted in requests {
+    (low, high) = plain.lengths(wanted)
+    if high <= plain_fixed_length(wanted) {
+      expect smith.invent(wanted, edit rng) fails :no_room
+      continue
+    }
+
+    known = plain.people.size
+    expected = plain.invent(wanted, edit same_rng)
+    expect smith.invent(wanted, edit rng) == expected
+    for person in plain.people[known..] {
+      expect low <= plain_joined(person).char_count() <= high
+      expect middle_of(person, wanted.beginning, wanted.ending) is some(middle) and middle != ""
+    }
+  }
+}
 
 test "batches from a blend agree with the plain rules, name by name and count by count" (
-  lists: Lists,
-  banned: Words,
-  taken: Words,
-  distance: Few,
-  more_order: Few,
+  setup: Setup,
   asks: Asks,
   seed: Int,
 ) {
-  compare_batches(lists, banned, taken, distance, more_order, asks, [], [], seed)
+  compare_batches(setup, requests_of(asks), seed)
 }
 
 test "batches that have standards agree with the plain rules, as do those after them" (
-  lists: Lists,
-  banned: Words,
-  taken: Words,
-  distance: Few,
-  more_order: Few,
+  setup: Setup,
   asks: Asks,
   bars: Bars,
   seed: Int,
 ) {
-  compare_batches(lists, banned, taken, distance, more_order, asks, bars, [], seed)
+  compare_batches(setup, requests_of(asks, bars), seed)
 }
 
 test "batches of user names agree with the plain rules, among batches of other names" (
-  lists: Lists,
-  banned: Words,
-  taken: Words,
-  distance: Few,
-  more_order: Few,
+  setup: Setup,
   asks: Asks,
   bars: Bars?,
   is_usual: [Bool; 4],
   seed: Int,
 ) {
-  user_names = is_usual.map(usual => not usual)
-  compare_batches(lists, banned, taken, distance, more_order, asks, bars else [], user_names, seed)
-}
-
-fn word_of(text: Str) -> Word {
-  text.chars.map(letter => pieces.find("{letter}") else panic("{letter} isn't a piece"))
+  compare_batches(setup, requests_of(asks, bars else [], is_usual.map(usual => not usual)), seed)
 }
 
 // Generated lists seldom have a space inside an example, and that's where user names collide.
@@ -254,125 +399,9 @@ test "user names that are crowded with spaces agree with the plain rules" (
     (["E s", "S e", "e ı"].map(word_of), 2),
     (["s s", "Ese", "I \u{301}"].map(word_of), 2),
   ]
+  setup = Setup { lists, banned: [word_of("ee")], taken: [word_of("sse")], distance, more_order: 0 }
   asks = List.filled(4, Ask { count: 2, frame: (word_of("s"), []), span: :between(2), extra: 2 })
-  compare_batches(lists, [word_of("ee")], [word_of("sse")], distance, 0, asks, [], user_names, seed)
-}
-
-// Each ask has the bar and the choice of user names at its own position, if there's one.
-fn compare_batches(
-  lists: Lists,
-  banned: Words,
-  taken: Words,
-  distance: Few,
-  more_order: Few,
-  asks: Asks,
-  bars: [Bar],
-  user_names: [Bool],
-  seed: Int,
-) {
-  var styles = lists.map(((words, weight)) => Style {
-    names: words.map(word => spelled(word, pieces)),
-    weight: F64(weight),
-  })
-
-  styles.push(Style { names: ["Sı", "ıé", "Eß"] })
-  examples = styles.flat_map(style => style.names).filter(name => plain_trimmed(name) != "")
-  logins = examples.map(name => plain_user_name(name))
-  taught = styles.filter(style => style.weight > 0.0).flat_map(style => style.names)
-  example_lengths = taught
-    .filter(name => name.chars.any(letter => letter is not ' ' | '\u{301}' | '\r' | '\u{feff}'))
-    .map(name => plain_letters(name).size)
-    .sorted()
-
-  rules = Rules {
-    distance,
-    banned: banned.map(word => spelled(word, pieces)),
-    taken: taken.map(word => spelled(word, pieces)),
-  }
-
-  learned = Model.blend(styles, 1 + more_order)
-  var smith = Generator(learned, rules), rng = random.new(seed), same_rng = random.new(seed)
-  var earlier = rules.taken.filter(name => plain_trimmed(name) != "")
-  var people = earlier
-  for at, ask in asks {
-    (beginning, ending) =
-      ask.frame.map(frame => (spelled(frame.0, pieces), spelled(frame.1, pieces))) else ("", "")
-    fixed = plain_joined(beginning).char_count() + plain_joined(ending).char_count()
-    least = fixed + ask.extra
-    (length, low, high) = match ask.span {
-      :like_examples => (
-        Length.like_examples,
-        example_lengths[0],
-        example_lengths[example_lengths.size - 1] + fixed,
-      )
-      :exactly => (Length.exactly(least), least, least)
-      :between(spread) => (Length.between(least, least + spread), least, least + spread)
-    }
-
-    var wanted = Request {
-      count: 3 * ask.count,
-      length,
-      beginning,
-      ending,
-      max_attempts: attempt_limit,
-      user_names: user_names.get(at) else false,
-    }
-
-    if bars.get(at) is some(bar) {
-      wanted.words = bar.words.map(span_of)
-      wanted.word_length = bar.word_length.map(span_of)
-      wanted.sayable = bar.sayable
-      wanted.lowest_score = bar.tenths.map(tenths => F64(tenths) / 10.0)
-    }
-
-    if high <= fixed {
-      expect smith.invent(wanted, edit rng) fails :no_room
-      continue
-    }
-
-    // The same random numbers give the same drafts, for the plain rules to judge.
-    drafter = Drafter(learned, wanted)
-    var kept = List<Text>(), names = List<Name>(), rejections = Map<Filter, Int>()
-    for _ in 0..attempt_limit {
-      if kept.size == wanted.count { break }
-
-      name = drafter.draft(learned, edit same_rng)
-      missed = plain_missed(name, learned.score(name), wanted, taught)
-      text = if wanted.user_names { plain_user_name(name) } else { name }
-      originals = if wanted.user_names { examples + logins } else { examples }
-      broken = [
-        plain_blame(name, missed, rules, examples, people + kept),
-        plain_blame(text, none, rules, originals, earlier),
-      ]
-
-      if Filter.all.first_where(each => broken.has(each)) is some(filter) {
-        rejections.increment(filter)
-      } else {
-        kept.push(name)
-        earlier.push(text)
-        names.push(Name { text, score: learned.score(name) })
-      }
-    }
-
-    expected: Batch = if kept.size == wanted.count {
-      :full(names)
-    } else {
-      :short(Shortfall { names, wanted: wanted.count, attempts: attempt_limit, rejections })
-    }
-
-    expect smith.invent(wanted, edit rng) == expected
-    for name in kept {
-      expect low <= plain_joined(name).char_count() <= high
-      expect middle_of(name, beginning, ending) is some(middle) and middle != ""
-    }
-
-    people += kept
-  }
-}
-
-fn middle_of(name: Str, beginning: Str, ending: Str) -> Text? {
-  rest = try name.strip_prefix(plain_joined(beginning))
-  rest.strip_suffix(plain_joined(ending))
+  compare_batches(setup, requests_of(asks, user_names: user_names), seed)
 }
 
 // Drafts seldom have a cluster that crosses a join, so this tries them all.
