@@ -2,8 +2,8 @@
 import random
 import unicode
 import ./helpers { pieces_of, spelled }
-import ./samples { towns }
-import ./test/batches { batch_of, distance_between, texts }
+import ./samples { readme_towns, towns }
+import ./test/batches { batch_of, distance_between, scored, texts }
 
 test "a full batch has as many names as were asked for, each with its score" {
   count = each(0, 1, 100)
@@ -27,6 +27,12 @@ test "a seed gives the names that it always has" {
   second = texts(smith.invent(framed, edit rng))
   expect first == ["Orchitby", "Whtonbury", "Brans", "Elter"]
   expect second == ["Wéashforby", "Wéanburyby", "Wéanderby"]
+}
+
+test "README.md's first example gives the names and scores that it shows" {
+  request = Request { count: 5, length: :between(7, 10), ending: "ton" }
+  expect scored(batch_of(request, Rules { distance: 1, banned: ["ass"] }, readme_towns, seed: 7))
+    == ["Binginton 0.11", "Cheston 0.48", "Whfonton 0.34", "Dorkinton 0.51", "Whinton 0.41"]
 }
 
 // With only three letters, names often collide, and fragments often form across a join.

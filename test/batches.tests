@@ -18,6 +18,11 @@ pub fn batch_of(
 
 pub fn texts(batch: Batch) -> List<Text> { batch.names_so_far().map(name => name.text) }
 
+// Each name and its score, as README.md's first example prints them.
+pub fn scored(batch: Batch) -> List<Text> {
+  batch.names_so_far().map(name => "{name.text} {name.score.to_fixed(2)}")
+}
+
 pub fn shortfall_of(batch: Batch) -> Shortfall {
   :short(shortfall) = batch else panic("the batch is full")
   shortfall

@@ -1,7 +1,7 @@
 // Copies and near copies of the examples and of earlier names, in whole batches.
 import namesmith { Generator, Model, Request, Rules, Style }
 import random
-import ../samples { irish_surnames, towns }
+import ../samples { english_towns, irish_surnames, towns }
 import ./batches { batch_of, shortfall_of, texts }
 
 test "the same random numbers don't repeat a name in a later batch" {
@@ -18,6 +18,15 @@ test "a new generator can carry on from the names that an old one gave" {
 
   second = texts(batch_of(Request { count: 20 }, Rules { taken: smith.given() }, seed: 1))
   expect Set.of(first + second).size == 40
+}
+
+test "carrying on from a long run takes a new seed" {
+  taken = texts(batch_of(Request { count: 5000 }, examples: english_towns, seed: 7))
+  same_seed = batch_of(Request { count: 5 }, Rules { taken }, english_towns, seed: 7)
+  expect "{shortfall_of(same_seed)}"
+    == "made 0 of 5 names in 500 attempts, of which 335 repeated an earlier name"
+  expect texts(batch_of(Request { count: 5 }, Rules { taken }, english_towns, seed: 8))
+    == ["Ilkloakham", "Hexhrewsbury", "Ilmondondal", "Riford", "Tifalisbury"]
 }
 
 test "a style with no weight lends no letters, but its names still aren't copied" {

@@ -40,6 +40,22 @@ test "a seed keeps its names after a word break that every example has, or none"
   expect digest(names_after("New-", english_towns + ["St Ives"])) == "95ea9dbdc3ecf5c0"
 }
 
+test "a seed keeps its names after a word break that only one example has" {
+  expect names_after("New ", english_towns + ["St Ives"])[..3]
+    == ["New Sord", "New Caster", "New Sham"]
+
+  names = names_after("New ", english_towns + ["Newcastle upon Tyne"])
+  expect names[..3] == ["New Tyne", "New Aston", "New Almon"]
+  for at, name in names {
+    expect (name[4] is 'a'..='z') == [42, 82, 95, 140].has(at + 1)
+  }
+}
+
+test "a dash that no example has starts a new word, but a tab doesn't" {
+  expect names_after("New–", english_towns)[..3] == ["New–Civerne", "New–Warwick", "New–Cam"]
+  expect names_after("New\t", english_towns)[..3] == ["New\tewhitby", "New\taxton", "New\tgth"]
+}
+
 test "a text's score goes by the one example that has its space, whatever that one's share" {
   learned = Model.learn(english_towns + ["St Ives"])
   expect learned.score("New Ives") == 0.0934295441736768

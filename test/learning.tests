@@ -1,8 +1,8 @@
 // What a model takes from its lists, as its batches and scores show.
 import namesmith { Batch, Generator, Model, Request, Rules, Style }
 import random
-import ../samples { english_towns, towns }
-import ./batches { batch_of, texts }
+import ../samples { english_towns, japanese_towns, towns }
+import ./batches { batch_of, scored, texts }
 
 fn english_batch(before_first: Str) -> Batch {
   var examples = english_towns
@@ -18,6 +18,18 @@ test "a blend's names follow its weights" {
   var smith = Generator(Model.blend(styles), Rules { distance: 0 }), rng = random.new(1)
   names = texts(smith.invent(Request { count: 200 }, edit rng))
   expect 20 < names.count(name => not name.bytes.is_ascii()) < 80
+}
+
+test "a seed keeps a blend's names and scores at a low order and a high one" {
+  styles = [Style { names: english_towns }, Style { names: japanese_towns, weight: 2.0 }]
+  order = each(1, 5)
+  var smith = Generator(Model.blend(styles, order)), rng = random.new(7)
+  expect scored(smith.invent(Request { count: 3 }, edit rng))
+    == if order == 1 {
+      ["Hizuryam 0.16", "Oyarira 0.12", "Caka 0.15"]
+    } else {
+      ["Hiyazaka 0.18", "Matsuy 0.29", "Wichester 0.35"]
+    }
 }
 
 test "a list that's almost weightless can be the only way to a length" {

@@ -1,5 +1,5 @@
 // Batches that come back as user names.
-import namesmith { Batch, Filter, Generator, Model, Request, Rules }
+import namesmith { Batch, Filter, Generator, Model, Request, Rules, Style }
 import random
 import ../samples { english_towns, kanji_cities, people }
 import ./batches { batch_of, digest, distance_between, shortfall_of, texts }
@@ -20,21 +20,21 @@ fn scores(batch: Batch) -> List<F64> { batch.names_so_far().map(name => name.sco
 // How they're written, and what goes by the person.
 
 test "a seed gives the same people as user names, with the same scores" {
-  logins = user_batch(test_users)
+  user_names = user_batch(test_users)
   usual = batch_of(test_users, examples: people, seed: 7)
-  expect texts(logins)
+  expect texts(user_names)
     == ["susarkwright", "sarahsmighus", "marahwrites", "marysmilen", "areterysmith"]
   expect texts(usual)
     == ["Susark Wright", "Sarah Smighus", "Marah Writes", "Mary Smilen", "Aretery Smith"]
-  expect scores(logins) == scores(usual)
+  expect scores(user_names) == scores(usual)
 }
 
 test "user names are for one batch, and each name is listed as it came back" {
   var smith = Generator(Model.learn(people)), rng = random.new(7)
-  logins = texts(smith.invent(Request { ..test_users, user_names: true }, edit rng))
+  user_names = texts(smith.invent(Request { ..test_users, user_names: true }, edit rng))
   usual = texts(smith.invent(Request { ..test_users, count: 3 }, edit rng))
   expect usual == ["Susan Ston", "Helen Thon", "Mary Smighes"]
-  expect logins == texts(user_batch(test_users)) and smith.given() == logins + usual
+  expect user_names == texts(user_batch(test_users)) and smith.given() == user_names + usual
 }
 
 test "a user name's length counts the space that was dropped" {
@@ -98,8 +98,8 @@ test "dropping a space doesn't let a banned fragment into a user name" {
   rules = Rules { banned: ["ysm"] }
   expect texts(batch_of(request, rules, people, seed: 7)).any(name => name.contains("y Sm"))
 
-  logins = texts(user_batch(request, people, rules))
-  expect logins.size == 200 and not logins.any(login => login.contains("ysm"))
+  user_names = texts(user_batch(request, people, rules))
+  expect user_names.size == 200 and not user_names.any(name => name.contains("ysm"))
 }
 
 test "no two people share a user name, even in a run that carries on from another" {
@@ -118,10 +118,59 @@ test "an example's own user name isn't given out" {
 }
 
 test "no user name is near an example's own, and a seed keeps the names before such an attempt" {
-  logins = texts(user_batch(Request { count: 5000 }))
-  expect logins.size == 5000 and not logins.has("peterjonhes")
-  expect digest(logins[..1280]) == "91cd25ebf23df296" and logins[1280] == "hesanwright"
+  user_names = texts(user_batch(Request { count: 5000 }))
+  expect user_names.size == 5000 and not user_names.has("peterjonhes")
+  expect digest(user_names[..1280]) == "91cd25ebf23df296" and user_names[1280] == "hesanwright"
   for person in people {
-    expect logins.all(login => distance_between(login, person.replace(" ", "")) > 1)
+    expect user_names.all(name => distance_between(name, person.replace(" ", "")) > 1)
   }
+}
+
+test "an example's own user name can come back before an ending, unless the examples are banned" {
+  request = Request { count: 500, words: :exactly(2), sayable: true, ending: "@example.com" }
+  unbanned = texts(user_batch(request))
+  expect unbanned[43] == "karenthompson@example.com" and unbanned[62] == "marysmith@example.com"
+
+  addresses = texts(user_batch(request, people, Rules { banned: people }))
+  expect addresses.size == 500
+  for person in people {
+    expect not addresses.has(person.replace(" ", "").lower_ascii() + "@example.com")
+  }
+}
+
+test "an example with no weight blocks its own user name, but a taken name doesn't" {
+  examples: List<Text> = ["Mary Ann Smith", "Maryann Jones"]
+  blend = Model.blend([Style { names: examples }, Style { names: ["Mary Annanes"], weight: 0.0 }])
+  var smith = Generator(blend, Rules { distance: 0 }), rng = random.new(7)
+  expect texts(smith.invent(Request { count: 3, user_names: true }, edit rng))
+    == ["maryaryanns", "maryaryannes", "maryaryanes"]
+
+  rules = Rules { distance: 0, taken: ["Mary Annanes"] }
+  expect texts(user_batch(Request { count: 3 }, examples, rules))
+    == ["maryannanes", "maryaryanns", "maryaryannes"]
+}
+
+test "a seed keeps its names and its report when user names come between other batches" {
+  var smith = Generator(Model.learn(people)), rng = random.new(7)
+  request = Request { ..test_users, count: 300 }
+  usual = texts(smith.invent(request, edit rng))
+  expect usual.size == 300 and usual[299] == "Karen Thones"
+
+  batch = smith.invent(Request { ..request, user_names: true, max_attempts: 1000 }, edit rng)
+  user_names = texts(batch)
+  expect user_names.size == 153
+    and user_names[0] == "susantheson"
+    and user_names[152] == "herkstones"
+  expect shortfall_of(batch).rejections == Map.of_pairs([
+    (Filter.word_count, 198),
+    (Filter.word_length, 287),
+    (Filter.unsayable, 117),
+    (Filter.example, 24),
+    (Filter.near_example, 33),
+    (Filter.repeat, 67),
+    (Filter.near_earlier, 121),
+  ])
+
+  expect texts(smith.invent(Request { ..request, count: 2 }, edit rng))
+    == ["Hevanna Tone", "Mannan Hughens"]
 }
