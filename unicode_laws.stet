@@ -2,10 +2,12 @@
 // Unicode's terms, that putting a name in those forms lets nothing slip past.
 import unicode
 import unicode/forms
-import ./bans { is_banned }
-import ./letters { folded, tidy, trimmed, unspaced, user_name }
+import ./letters { folded, trimmed, unspaced, user_name }
 import ./nearness { edit_distance }
 import ./roster { identity, key }
+
+// The letters that a name's key is made from, before any is folded.
+spec fn as_written(name: Str) -> [Char] { unicode.nfc(trimmed(name)).char_list() }
 
 // This is Unicode's test of whether two texts match, apart from case and how accents were typed.
 pub proof fn case_hides_no_copy(a: Str, b: Str) {
@@ -42,13 +44,12 @@ pub proof fn loose_accents_cost_no_edit(a: Str, b: Str) {
   forms.form_matches_spec(:nfc, trimmed(b))
 }
 
-pub proof fn case_costs_no_edit(a: Str, b: Str) {
-  spec first = unicode.nfc(trimmed(a)).char_list()
-  spec second = unicode.nfc(trimmed(b)).char_list()
-  claim edit_distance(key(a), key(b))
-    <= edit_distance(first.map(unicode.fold_char), second.map(unicode.fold_char))
+spec fn caseless(name: Str) -> [Char] { as_written(name).map(unicode.fold_char) }
 
-  merging_brings_nearer(first.map(unicode.fold_char), second.map(unicode.fold_char), key(a), key(b))
+pub proof fn case_costs_no_edit(a: Str, b: Str) {
+  claim edit_distance(key(a), key(b)) <= edit_distance(caseless(a), caseless(b))
+
+  merging_brings_nearer(caseless(a), caseless(b), key(a), key(b))
 }
 
 spec fn are_alike(a: Char, b: Char) -> Bool {
@@ -59,18 +60,17 @@ spec fn are_alike(a: Char, b: Char) -> Bool {
 }
 
 pub proof fn swapping_marks_costs_no_edit(a: Str, b: Str) {
-  spec first = unicode.nfc(trimmed(a)).char_list()
-  spec second = unicode.nfc(trimmed(b)).char_list()
-
-  require first.size == second.size
-    and every at in 0..first.size { are_alike(first[at], second[at]) }
+  require as_written(a).size == as_written(b).size
+    and every at in 0..as_written(a).size { are_alike(as_written(a)[at], as_written(b)[at]) }
 
   claim key(a) == key(b)
 
   // Marks are merged after case is folded, which leaves each of them as it was.
-  prove every at in 0..first.size { letters.fold(first[at]) == letters.fold(second[at]) } by {
-    marks_have_no_case(first[at])
-    marks_have_no_case(second[at])
+  prove every at in 0..as_written(a).size {
+    letters.fold(as_written(a)[at]) == letters.fold(as_written(b)[at])
+  } by {
+    marks_have_no_case(as_written(a)[at])
+    marks_have_no_case(as_written(b)[at])
   }
 }
 
@@ -82,11 +82,9 @@ proof fn marks_have_no_case(mark: Char) {
 
 // So names whose keys are far apart are also far apart as they're written.
 pub proof fn folding_adds_no_edit(a: Str, b: Str) {
-  spec first = unicode.nfc(trimmed(a)).char_list()
-  spec second = unicode.nfc(trimmed(b)).char_list()
-  claim edit_distance(key(a), key(b)) <= edit_distance(first, second)
+  claim edit_distance(key(a), key(b)) <= edit_distance(as_written(a), as_written(b))
 
-  merging_brings_nearer(first, second, key(a), key(b))
+  merging_brings_nearer(as_written(a), as_written(b), key(a), key(b))
 }
 
 // Two words come no further apart if every pair of their letters that matched still does.
