@@ -1,6 +1,6 @@
 // The fragments that a name mustn't contain.
 import unicode
-import ./letters { folded }
+import ./letters { fold_text }
 
 // A fragment without the byte order mark or the line's end that reading a file can leave on it. Its
 // spaces are kept, since banning " ton" isn't banning "ton".
@@ -17,8 +17,8 @@ pub fn bare(fragment: Str) -> Str {
 pub spec fn is_banned(name: Str, fragments: [Text]) -> Bool {
   any fragment in fragments {
     shows(name, bare(fragment))
-      or shows(folded(name), folded(bare(fragment)))
-      or any piece in folded_pieces(name) { shows(piece, folded(bare(fragment))) }
+      or shows(fold_text(name), fold_text(bare(fragment)))
+      or any piece in folded_pieces(name) { shows(piece, fold_text(bare(fragment))) }
   }
 }
 
@@ -30,7 +30,7 @@ fn folded_pieces(name: Str) -> List<Text> {
   var cuts: List<Int> = [0], pieces = List<Text>()
   for (at, letter) in unicode.char_indices(joined) {
     if unicode.category(letter) == :nonspacing_mark
-        and folded(joined[..at]) + folded(joined[at..]) != folded(joined) {
+        and fold_text(joined[..at]) + fold_text(joined[at..]) != fold_text(joined) {
       cuts.push(at)
     }
   }
@@ -38,7 +38,7 @@ fn folded_pieces(name: Str) -> List<Text> {
   if cuts.size == 1 { return pieces }
   cuts.push(joined.size)
   for i, from in cuts {
-    for to in cuts[i + 1..] { pieces.push(folded(joined[from..to])) }
+    for to in cuts[i + 1..] { pieces.push(fold_text(joined[from..to])) }
   }
 
   pieces
@@ -51,7 +51,7 @@ pub type Bans { as_given: Parts, as_folded: Parts }
 
 pub spec fn Bans.is_for(self, fragments: [Text]) -> Bool {
   @as_given.is_for(fragments.map(fragment => copy bare(fragment)))
-    and @as_folded.is_for(fragments.map(fragment => folded(bare(fragment))))
+    and @as_folded.is_for(fragments.map(fragment => fold_text(bare(fragment))))
 }
 
 pub fn Bans.new(fragments: [Text]) -> Bans {
@@ -59,7 +59,7 @@ pub fn Bans.new(fragments: [Text]) -> Bans {
 
   Bans {
     as_given: Parts(fragments.map(fragment => copy bare(fragment))),
-    as_folded: Parts(fragments.map(fragment => folded(bare(fragment)))),
+    as_folded: Parts(fragments.map(fragment => fold_text(bare(fragment)))),
   }
 }
 
@@ -69,7 +69,7 @@ pub fn Bans.forbids(self, name: Str) -> Bool {
   }
 
   @as_given.has_one_in(name)
-    or @as_folded.has_one_in(folded(name))
+    or @as_folded.has_one_in(fold_text(name))
     or folded_pieces(name).any(piece => @as_folded.has_one_in(piece))
 }
 

@@ -12,7 +12,7 @@ pub fn Breaks.learn(edit self, names: [Text], weight: F64) {
   for name in names {
     found.clear()
     for letter in name.chars {
-      if letters.splits_words(letter) and found.add(letter) { counts.increment(letter) }
+      if letters.is_word_break(letter) and found.add(letter) { counts.increment(letter) }
     }
   }
 

@@ -69,11 +69,7 @@ pub fn Capitals.can_keep(self, letter: Char) -> Bool {
 
 // A place that no example has is treated as the first if it starts a word.
 fn Capitals.is_capital(self, place: Place) -> Bool {
-  like: Place = if place is :after(mark) and letters.is_word_break(mark) {
-    :first
-  } else {
-    :in_word
-  }
+  like: Place = if place is :after(mark) and letters.is_separator(mark) { :first } else { :in_word }
 
   tally = @votes.get(place) else @votes.get(like) else return false
   tally.lead > tally.doubt

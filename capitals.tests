@@ -26,10 +26,10 @@ test written {
 
 test "every letter that's learned is written in the case of its place, if it has that case" {
   for text in changeable_letters() {
-    letter = letters.lowered(text)[0]
+    letter = letters.lower_beginning(text)[0]
     [first, second] = written(["Bath"], "", "{letter}{letter}").char_list() else panic("two")
     expect first == unicode.upper_char(first) and second == unicode.lower_char(second)
-    expect letters.fold(first) == letters.fold(letter) == letters.fold(second)
+    expect letters.fold_letter(first) == letters.fold_letter(letter) == letters.fold_letter(second)
   }
 }
 

@@ -147,7 +147,7 @@ fn clues(so_far: [Char], order: Order) -> List<Clue> {
   var found = List<Clue>()
   for back in 0..min(order, so_far.size + 1) {
     letter = so_far.get(so_far.size - 1 - back)
-    kind = letter.map(each => letters.kind(each)) else :word_break
+    kind = letter.map(each => letters.kind(each)) else :separator
     if back == 0 { found.push(:kind(kind)) }
 
     // What can follow a word's first letter is much like what can follow it in a cluster.

@@ -18,7 +18,7 @@ spec fn has_vowel_at(spelling: [Char], at: Int) -> Bool {
 spec fn has_cluster(spelling: [Char], consonants: [Char], before: Bool, after: Bool) -> Bool {
   any run: Run {
     is_cluster(spelling, run)
-      and spelling[run.from..run.to].map(letters.fold) == consonants
+      and spelling[run.from..run.to].map(letters.fold_letter) == consonants
       and has_vowel_at(spelling, run.from - 1) == before
       and has_vowel_at(spelling, run.to) == after
   }
@@ -43,7 +43,7 @@ spec fn passes(examples: [Text], spelling: [Char], run: Run, invented: Run) -> B
   if to <= from { return true }
 
   (before, after) = (has_vowel_at(spelling, run.from - 1), has_vowel_at(spelling, run.to))
-  if is_taught(examples, spelling[run.from..run.to].map(letters.fold), before, after) {
+  if is_taught(examples, spelling[run.from..run.to].map(letters.fold_letter), before, after) {
     return true
   }
 
@@ -55,7 +55,7 @@ spec fn passes(examples: [Text], spelling: [Char], run: Run, invented: Run) -> B
     and (to - from == 1
       or is_taught(
         examples,
-        spelling[from..to].map(letters.fold),
+        spelling[from..to].map(letters.fold_letter),
         not is_cut_before,
         not is_cut_after,
       ))
@@ -145,12 +145,12 @@ fn cluster_runs(spelling: [Char]) -> List<Run> {
 
 fn cluster_at(spelling: [Char], run: Run) -> Cluster {
   require 0 <= run.from <= run.to <= spelling.size
-  claim result.consonants == spelling[run.from..run.to].map(letters.fold)
+  claim result.consonants == spelling[run.from..run.to].map(letters.fold_letter)
   claim result.follows_vowel == has_vowel_at(spelling, run.from - 1)
   claim result.precedes_vowel == has_vowel_at(spelling, run.to)
 
   Cluster {
-    consonants: spelling[run.from..run.to].map(letters.fold),
+    consonants: spelling[run.from..run.to].map(letters.fold_letter),
     follows_vowel: run.from > 0 and is_vowel(spelling[run.from - 1]),
     precedes_vowel: run.to < spelling.size and is_vowel(spelling[run.to]),
   }
@@ -160,7 +160,7 @@ fn is_vowel(letter: Char) -> Bool { letters.kind(letter) == :vowel }
 
 // This is narrower than the chain's consonants, which take in digits, marks and other scripts.
 fn is_consonant(letter: Char) -> Bool {
-  small = letters.fold(letter)
+  small = letters.fold_letter(letter)
   unicode.is_letter(small)
     and unicode.script(small) is :latin | :greek | :cyrillic
     and not is_vowel(letter)

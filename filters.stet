@@ -1,7 +1,7 @@
 // Decides which names may be given out, and remembers those that were.
 import unicode
 import ./bans { Bans, bare, is_banned }
-import ./letters { folded }
+import ./letters { fold_text }
 import ./roster { Roster, is_copy, is_near, without_blanks }
 
 // Why a name was rejected. If several apply, the first in this table gets the blame.
@@ -106,7 +106,8 @@ pub type Filters {
   }
   claim every name in @admitted {
     every fragment in @rules.banned {
-      folded(bare(fragment)).is_empty() or not folded(name).contains(folded(bare(fragment)))
+      fold_text(bare(fragment)).is_empty()
+        or not fold_text(name).contains(fold_text(bare(fragment)))
     }
   }
   claim every name in @admitted {

@@ -143,7 +143,7 @@ fn ending_row(habits: Chain, ending: [Char], finals: [Char]) -> Row {
 // an invented word break, so the caller decides whether it's a word of its own.
 fn fit(habits: Chain, id: ContextId, ending: [Char]) -> F64 {
   first = ending.first() else return habits.end_chance(id)
-  if habits.contexts[id].last_letter is some(last) and letters.splits_words(last) { return 0.0 }
+  if habits.contexts[id].last_letter is some(last) and letters.is_word_break(last) { return 0.0 }
 
   rest = ending.first_items(join_size)[1..]
   here = habits.log_chance(habits.after(id, first), rest)

@@ -43,16 +43,18 @@ test "no character leaves whitespace or a capital in a user name, even before a 
   }
 }
 
-expect lowered("McÉ 2") == ['m', 'c', 'é', ' ', '2']
-expect lowered("İI") == ['İ', 'i']
-expect lowered_to_end("Σ ΣΑΣΣ-ΑΣ7Σ ΑΣ ασ") == "σ σασς-ας7σ ας ασ".char_list()
-expect lowered_to_end("Σ", starts_after_letter: true) == ['ς'] and lowered("ΑΣ") == ['α', 'σ']
+expect lower_beginning("McÉ 2") == ['m', 'c', 'é', ' ', '2']
+expect lower_beginning("İI") == ['İ', 'i']
+expect lower_name("Σ ΣΑΣΣ-ΑΣ7Σ ΑΣ ασ") == "σ σασς-ας7σ ας ασ".char_list()
 
-expect " -–".chars.all(is_word_break) and not "a'.".chars.any(is_word_break)
+expect lower_ending("Σ") == ['ς'] and lower_beginning("ΑΣ") == ['α', 'σ']
+
+expect " -–".chars.all(is_separator) and not "a'.\t\n".chars.any(is_separator)
+expect " -–\t\n".chars.all(is_word_break) and not "a'.".chars.any(is_word_break)
 expect "aß7明İẞ".chars.all(stands_alone) and not " -'ー\u{301}".chars.any(stands_alone)
 
 expect "aéyøωя".chars.all(letter => kind(letter) == :vowel)
-expect "bçß'λж明".chars.all(letter => kind(letter) == :consonant) and kind('-') == :word_break
+expect "bçß'λж明".chars.all(letter => kind(letter) == :consonant) and kind('-') == :separator
 
 // The vowels and the consonants of whole alphabets. They leave out й, ў and ъ, which can be either.
 const alphabets = [
@@ -76,7 +78,7 @@ test "an alphabet's vowels are known from its consonants" {
 test "a letter is learned as the same kind however it's cased or typed" {
   for letter in changeable_letters() {
     for spelling in spellings(letter) {
-      expect kind(lowered(spelling)[0]) == kind(lowered(letter)[0])
+      expect kind(lower_beginning(spelling)[0]) == kind(lower_beginning(letter)[0])
     }
   }
 }

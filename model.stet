@@ -94,7 +94,7 @@ pub fn Model.blend(styles: [Style], order: Order = default_order) -> Model fails
     for name in lessons {
       prove name.char_count() >= 1
       prove has_length(style.names, name.char_count())
-      learned.learn(letters.lowered_to_end(name), weight)
+      learned.learn(letters.lower_name(name), weight)
       lengths.push(name.char_count())
     }
   }
@@ -114,7 +114,7 @@ pub fn Model.blend(styles: [Style], order: Order = default_order) -> Model fails
 fn has_letter(name: Str) -> Bool {
   claim if result { name.char_count() >= 1 }
 
-  letters.lowered(name).any(letters.stands_alone)
+  name.chars.any(letter => letters.stands_alone(letters.lower_letter(letter)))
 }
 
 // The final letters that it could write, and that no letter of any alphabet may follow.
@@ -124,6 +124,4 @@ internal fn Model.finals(self) -> List<Char> {
 
 // How typical a name is, above 0 and up to 1: the geometric mean of the chances that the model
 // gives to each of its letters and to its end. Only compare scores from the same model.
-pub fn Model.score(self, name: Str) -> F64 {
-  @chain.score(letters.lowered_to_end(letters.tidy(name)))
-}
+pub fn Model.score(self, name: Str) -> F64 { @chain.score(letters.lower_name(letters.tidy(name))) }

@@ -182,8 +182,8 @@ internal fn Drafter.new(learned: Model, request: Request) -> Drafter fails Reque
   if request.word_length is some(span) and not span.has_positive() { fail :bad_word_length }
   if request.lowest_score is some(lowest) and not (0.0 <= lowest <= 1.0) { fail :bad_lowest_score }
 
-  from = learned.chain.after_all(chain.start, letters.lowered(beginning))
-  after = letters.lowered_to_end(ending, starts_after_letter: true)
+  from = learned.chain.after_all(chain.start, letters.lower_beginning(beginning))
+  after = letters.lower_ending(ending)
   (fewest, most, finals) = (least - fixed, longest - fixed, learned.finals())
   plan = growth.plan(learned.chain, from, after, fewest, most, finals) else fail :out_of_reach
 

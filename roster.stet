@@ -4,14 +4,14 @@ import ./letters { trimmed }
 import ./nearness { Words, edit_distance }
 
 // Two names are copies if this is the same for both.
-pub fn identity(name: Str) -> Text { letters.folded(trimmed(name)) }
+pub fn identity(name: Str) -> Text { letters.fold_text(trimmed(name)) }
 
 // The letters between which edits are counted. Each is folded to exactly one, so that ignoring case
 // can only bring two names nearer.
 pub fn key(name: Str) -> List<Char> {
-  claim result == unicode.nfc(trimmed(name)).char_list().map(letters.fold)
+  claim result == unicode.nfc(trimmed(name)).char_list().map(letters.fold_letter)
 
-  letters.tidy(name).chars.map(letters.fold)
+  letters.tidy(name).chars.map(letters.fold_letter)
 }
 
 pub spec fn is_copy(a: Str, b: Str) -> Bool { identity(a) == identity(b) }

@@ -2,7 +2,7 @@
 // Unicode's terms, that putting a name in those forms lets nothing slip past.
 import unicode
 import unicode/forms
-import ./letters { folded, trimmed, unspaced, user_name }
+import ./letters { fold_text, trimmed, unspaced, user_name }
 import ./nearness { edit_distance }
 import ./roster { identity, key }
 
@@ -17,11 +17,11 @@ pub proof fn case_hides_no_copy(a: Str, b: Str) {
 
 pub proof fn a_fragments_case_is_ignored(a: Str, b: Str) {
   require unicode.fold_full(unicode.nfd(a)) == unicode.fold_full(unicode.nfd(b))
-  claim folded(a) == folded(b)
+  claim fold_text(a) == fold_text(b)
 }
 
 pub proof fn joining_accents_changes_no_folding(text: Str) {
-  claim folded(unicode.nfc(text)) == folded(text)
+  claim fold_text(unicode.nfc(text)) == fold_text(text)
 
   joined = unicode.nfc(text)
   forms.form_matches_spec(:nfc, text)
@@ -65,9 +65,9 @@ pub proof fn swapping_marks_costs_no_edit(a: Str, b: Str) {
 
   claim key(a) == key(b)
 
-  // Marks are merged after case is folded, which leaves each of them as it was.
+  // Marks get their stand-ins after case is folded, which leaves each of them as it was.
   prove every at in 0..as_written(a).size {
-    letters.fold(as_written(a)[at]) == letters.fold(as_written(b)[at])
+    letters.fold_letter(as_written(a)[at]) == letters.fold_letter(as_written(b)[at])
   } by {
     marks_have_no_case(as_written(a)[at])
     marks_have_no_case(as_written(b)[at])
