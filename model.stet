@@ -66,48 +66,48 @@ pub fn Model.blend(styles: [Style], order: Order = default_order) -> Model fails
     result.lessons == styles.flat_map(style => lessons_in(style))
   }
 
+  top_weight = checked_top_weight(styles)
+  examples = styles.flat_map(style => style.names)
+  var habits = Habits(order), lessons = List<Text>(), lengths: Lengths? = none
+  for done, style in styles {
+    invariant lessons == styles[..done].flat_map(each => lessons_in(each))
+    invariant if lengths is some(found) { found.are_from(examples) }
+
+    its_lessons = style.lessons()
+    if weight_of_each(its_lessons, style.weight, top_weight) is some(weight) {
+      habits.learn(its_lessons, weight)
+      for name in its_lessons {
+        prove name.char_count() >= 1
+        prove has_length(style.names, name.char_count())
+        lengths = widened(lengths, name.char_count())
+      }
+    }
+
+    // However light a list is, its clusters count.
+    lessons.append(its_lessons)
+  }
+
+  Lengths { shortest, longest } = lengths else fail :no_examples
+  Habits { chain, capitals, breaks } = take habits
+  Model { examples, lessons, chain, capitals, breaks, shortest, longest }
+}
+
+// The largest of the weights, if they're all sound.
+fn checked_top_weight(styles: [Style]) -> F64 fails LearnError {
   var top_weight = 0.0
   for at, style in styles {
     if not style.weight.is_finite() or style.weight < 0.0 { fail :bad_weight(at) }
     top_weight = max(top_weight, style.weight)
   }
 
-  examples = styles.flat_map(style => style.names)
-  var learned = Chain(order), learned_capitals = Capitals(), learned_breaks = Breaks()
-  var lengths = List<Size>(), all_lessons = List<Text>()
-  for done, style in styles {
-    invariant all_lessons == styles[..done].flat_map(each => lessons_in(each))
-    invariant every length in lengths { length >= 1 and has_length(examples, length) }
+  top_weight
+}
 
-    lessons = style.names.map(letters.tidy).filter(has_letter)
-    if lessons.is_empty() or style.weight == 0.0 { continue }
+// The names to learn from. A style with no weight has none, and is only there not to be copied.
+fn Style.lessons(self) -> List<Text> {
+  claim result == lessons_in(self)
 
-    // However light a list is, its clusters count, even if its weight rounds to 0 below.
-    all_lessons.extend(lessons)
-
-    // Dividing by the top weight keeps the totals finite, however large the weights are.
-    weight = style.weight / top_weight / F64(lessons.size)
-    if weight == 0.0 { continue }
-
-    learned_capitals.learn(lessons, weight)
-    learned_breaks.learn(lessons, weight)
-    for name in lessons {
-      prove name.char_count() >= 1
-      prove has_length(style.names, name.char_count())
-      learned.learn(letters.lower_name(name), weight)
-      lengths.push(name.char_count())
-    }
-  }
-
-  Model {
-    examples,
-    lessons: all_lessons,
-    chain: learned,
-    capitals: learned_capitals,
-    breaks: learned_breaks,
-    shortest: lengths.min() else fail :no_examples,
-    longest: lengths.max() else fail :no_examples,
-  }
+  if @weight > 0.0 { @names.map(letters.tidy).filter(has_letter) } else { [] }
 }
 
 // A blank line or a row of dashes has nothing to teach.
@@ -115,6 +115,41 @@ fn has_letter(name: Str) -> Bool {
   claim if result { name.char_count() >= 1 }
 
   name.chars.any(letter => letters.stands_alone(letters.lower_letter(letter)))
+}
+
+// A list's lessons share its weight. It's none if there are no lessons, or if each one's share is
+// too small to count.
+fn weight_of_each(lessons: [Text], list_weight: F64, top_weight: F64) -> F64? {
+  if lessons.is_empty() { return none }
+
+  // Dividing by the top weight keeps the totals finite, however large the weights are.
+  weight = list_weight / top_weight / F64(lessons.size)
+  if weight > 0.0 { weight } else { none }
+}
+
+// The parts of a model that learn by weight.
+type Habits { chain: Chain, capitals: Capitals, breaks: Breaks }
+
+fn Habits.new(order: Order) -> Habits {
+  Habits { chain: Chain(order), capitals: Capitals(), breaks: Breaks() }
+}
+
+// Learns from one list, each of whose lessons has this weight.
+fn Habits.learn(edit self, lessons: [Text], weight: F64) {
+  @capitals.learn(lessons, weight)
+  @breaks.learn(lessons, weight)
+  for name in lessons { @chain.learn(letters.lower_name(name), weight) }
+}
+
+type Lengths { shortest: Size, longest: Size }
+
+spec fn Lengths.are_from(self, examples: [Text]) -> Bool {
+  1 <= @shortest <= @longest and has_length(examples, @shortest) and has_length(examples, @longest)
+}
+
+fn widened(lengths: Lengths?, length: Size) -> Lengths {
+  known = lengths else return Lengths { shortest: length, longest: length }
+  Lengths { shortest: min(known.shortest, length), longest: max(known.longest, length) }
 }
 
 // The final letters that it could write, and that no letter of any alphabet may follow.

@@ -60,6 +60,13 @@ test "a weight too small to count is like none" {
   expect blend_of(1e300, 1e-300).score("Maui") == Model.learn(fords_and_tons).score("Maui")
 }
 
+test "a weight too small to count has no say in the lengths, and can't be all that's learned" {
+  expect (blend_of(1e300, 1e-300).shortest, blend_of(1e300, 1e-300).longest) == (6, 8)
+
+  styles = [Style { names: ["--"], weight: 1e300 }, Style { names: islands, weight: 1e-300 }]
+  expect Model.blend(styles) fails :no_examples
+}
+
 test "blank examples change nothing" {
   expect Model.learn(fords_and_tons + ["", " ", "--"]).score("Aston")
     == Model.learn(fords_and_tons).score("Aston")
