@@ -1,10 +1,11 @@
 // Invents names in batches.
 import random { Rng }
 import unicode
+import ./drafter { Drafter }
 import ./filters { Filter, Filters, Rules, are_apart }
 import ./letters { trimmed }
 import ./model { Model }
-import ./request { Drafter, Request, RequestError }
+import ./request { Request, RequestError }
 import ./roster { without_blanks }
 import ./standards { Standards, first_unmet }
 
@@ -159,6 +160,7 @@ pub fn Generator.invent(edit self, wanted: Request, edit rng: Rng) -> Batch fail
     }
   }
 
+  wanted.validate()
   drafter = Drafter(@model, wanted)
   standards = Standards(@model, wanted)
   var names = List<Name>(), rejections = Map<Filter, Int>(), attempts: Size = 0
