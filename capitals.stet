@@ -4,7 +4,7 @@ import ./letters
 
 // Where a letter stands: first in the name, after another letter, or after something else, such as
 // a space or an apostrophe.
-type Place = first | in_word | after(Char)
+pub type Place = first | in_word | after(Char)
 
 // `lead` is the weight of the examples that voted for capitals, less that of those that voted for
 // small letters. Rounding can have moved it by up to `doubt`, so a lead within that is a tie.
@@ -42,12 +42,11 @@ pub fn Capitals.learn(edit self, names: [Text], weight: F64) {
   }
 }
 
-// Writes lowered letters as the examples would, given the text that comes before them.
-pub fn Capitals.write(self, before: Str, lowered: [Char]) -> Text {
+// Writes lowered letters as the examples would, given the place of the first.
+pub fn Capitals.write(self, start: Place, lowered: [Char]) -> Text {
   claim result.char_count() == lowered.size
 
-  var text = "", place = Place.first
-  for letter in before.chars { place = place_after(letter) }
+  var text = "", place = start
   for at, letter in lowered {
     invariant text.char_count() == at
 
@@ -77,4 +76,9 @@ fn Capitals.is_capital(self, place: Place) -> Bool {
 
 fn place_after(letter: Char) -> Place {
   if unicode.is_letter(letter) { :in_word } else { :after(letter) }
+}
+
+// The place of the letter that follows a name's beginning.
+pub fn place_after_beginning(beginning: Str) -> Place {
+  beginning.chars.last().map(place_after) else :first
 }

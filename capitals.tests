@@ -3,7 +3,7 @@ import ./helpers { changeable_letters }
 fn written(examples: [Str], before: Str, lowered: Str) -> Text {
   var capitals = Capitals()
   capitals.learn(examples.map(example => copy example), 1.0)
-  capitals.write(before, lowered.char_list())
+  capitals.write(place_after_beginning(before), lowered.char_list())
 }
 
 test written {
@@ -37,5 +37,5 @@ test "in a blend, the heavier list decides on capitals" {
   var capitals = Capitals()
   capitals.learn(["Bath"], 1.0)
   capitals.learn(["ely"], 2.0)
-  expect capitals.write("", ['a', 'b']) == "ab"
+  expect capitals.write(:first, ['a', 'b']) == "ab"
 }

@@ -111,7 +111,8 @@ test "each example has one vote at a place, and a tie gives small letters" (list
     }
   }
 
-  expect Model.blend(styles).capitals.write("x{mark}", ['b']) == if lead > 0 { "B" } else { "b" }
+  place = capitals.place_after_beginning("x{mark}")
+  expect Model.blend(styles).capitals.write(place, ['b']) == if lead > 0 { "B" } else { "b" }
 }
 
 test "rounding doesn't break a tie between lists of any sizes, but the lightest list can" {
@@ -124,7 +125,7 @@ test "rounding doesn't break a tie between lists of any sizes, but the lightest 
       Style { names: ["AB"], weight: tie_breaker },
     ]
 
-    expect Model.blend(styles).capitals.write("A", ['b'])
+    expect Model.blend(styles).capitals.write(:in_word, ['b'])
       == if tie_breaker > 0.0 { "B" } else { "b" }
   }
 }

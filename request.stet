@@ -148,7 +148,9 @@ internal fn Request.validate(self) fails RequestError {
   if @lowest_score is some(lowest) and not (0.0 <= lowest <= 1.0) { fail :bad_lowest_score }
 }
 
-fn Request.count_fixed(self) -> Int {
+internal fn Request.count_fixed(self) -> Int {
+  claim result == @fixed_length()
+
   unicode.nfc(@beginning).char_count() + unicode.nfc(@ending).char_count()
 }
 
