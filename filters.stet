@@ -1,7 +1,18 @@
 // Decides which names may be given out, and remembers those that were.
+//
+// A name has two forms. Its *person* is the name as it was drafted, and its *text* is what the
+// caller gets, which is the person again or else their user name. Both have to pass:
+//
+//     Form                   The examples that it meets         The earlier names that it meets
+//     person                 the examples                       taken names and earlier people
+//     text, as drafted       the examples                       taken names and earlier texts
+//     text, as a user name   the examples and their user names  taken names and earlier texts
+//
+// The text is judged since "New Town" hides a fragment or a copy that "newtown" doesn't. The person
+// is judged so that a seed gives the same people however they're written.
 import unicode
 import ./bans { Bans, bare, is_banned }
-import ./letters { fold_text }
+import ./letters { fold_text, trimmed }
 import ./roster { Roster, is_copy, is_near, without_blanks }
 
 // Why a name was rejected. If several apply, the first in this table gets the blame.
@@ -38,152 +49,201 @@ pub spec fn are_apart(a: Str, b: Str, distance: Int) -> Bool {
   not is_copy(a, b) and not is_near(a, b, distance)
 }
 
-// The first rule that a name breaks, if `given` were the names before it, and `missed` the first
+pub spec fn is_apart_from_user_names(text: Str, examples: [Text], distance: Int) -> Bool {
+  opaque
+
+  every theirs in without_blanks(examples.map(letters.user_name)) {
+    are_apart(theirs, text, distance)
+  }
+}
+
+// The first rule that a name breaks, if `before` were the names before it, and `missed` the first
 // standard that it misses.
 pub spec fn first_broken(
   name: Str,
   missed: Filter?,
   rules: Rules,
   examples: [Text],
-  given: [Text],
+  before: [Text],
+) -> Filter? {
+  earlier = without_blanks(rules.taken) + before
+  first_broken_among(name, missed, rules, without_blanks(examples), earlier)
+}
+
+// The same, given just the names that it has to keep away from.
+spec fn first_broken_among(
+  name: Str,
+  missed: Filter?,
+  rules: Rules,
+  examples: [Text],
+  earlier: [Text],
 ) -> Filter? {
   if is_banned(name, rules.banned) { return :banned }
   if missed is not none { return missed }
-  if (any other in without_blanks(examples) { is_copy(other, name) }) { return :example }
-  if (any other in without_blanks(examples) { is_near(other, name, rules.distance) }) {
-    return :near_example
-  }
-
-  earlier = without_blanks(rules.taken) + given
+  if (any other in examples { is_copy(other, name) }) { return :example }
+  if (any other in examples { is_near(other, name, rules.distance) }) { return :near_example }
   if (any other in earlier { is_copy(other, name) }) { return :repeat }
   if (any other in earlier { is_near(other, name, rules.distance) }) { return :near_earlier }
   if unicode.nfc(name) != name { return :unjoined }
   none
 }
 
-spec fn with_logins(examples: [Text]) -> [Text] { examples + examples.map(letters.user_name) }
+pub spec fn text_of(person: Str, as_user_name: Bool) -> Text {
+  if as_user_name { letters.user_name(person) } else { person }
+}
+
+spec fn with_user_names(examples: [Text]) -> [Text] { examples + examples.map(letters.user_name) }
+
+// The names that one form of a new name mustn't copy or come near.
+type Rosters { examples: Roster, earlier: Roster }
+
+spec fn Rosters.are_for(self, examples: [Text], taken: [Text], before: [Text]) -> Bool {
+  @examples.names == without_blanks(examples) and @earlier.names == without_blanks(taken) + before
+}
 
 pub type Filters {
   pub readonly rules: Rules,
-  bans: Bans,
-  example_roster: Roster,
-  earlier_roster: Roster,
   pub readonly examples: List<Text>,
-  pub readonly admitted: List<Text>,
 
-  // The admitted names as they were before any was rewritten as a user name.
+  // The two forms of each name that was admitted.
   pub readonly people: ProofOnly<List<Text>>,
+  pub readonly texts: List<Text>,
 
-  // Until the first user name, it would only repeat `earlier_roster`, and so it's none.
-  people_roster: Roster?,
+  bans: Bans,
 
-  // The examples and their own user names. Only a user name needs it, so it's none until the first.
-  login_roster: Roster?,
+  // The examples, and the earlier people.
+  for_people: Rosters,
+
+  // The examples with their user names, and the earlier texts. Making it is costly, so it's none
+  // until the first user name. Every text before that is its own person.
+  for_user_names: Rosters?,
 }
   claim @bans.is_for(@rules.banned)
-  claim @example_roster.names == without_blanks(@examples)
-  claim @earlier_roster.names == without_blanks(@rules.taken) + @admitted
-  claim if @people_roster is some(kept) {
-    kept.names == without_blanks(@rules.taken) + @people
+  claim @for_people.are_for(@examples, @rules.taken, @people)
+  claim if @for_user_names is some(rosters) {
+    rosters.are_for(with_user_names(@examples), @rules.taken, @texts)
   } else {
-    @people == @admitted
+    @texts == @people
   }
 
-  claim if @login_roster is some(kept) { kept.names == without_blanks(with_logins(@examples)) }
-
-  // What holds of all the names that were ever admitted.
-  claim every name in @admitted { unicode.nfc(name) == name }
-  claim every name in @admitted {
-    every other in without_blanks(@examples) { are_apart(other, name, @rules.distance) }
+  // What holds of all the texts that were ever admitted.
+  claim every text in @texts { unicode.nfc(text) == text }
+  claim every text in @texts { trimmed(text).is_empty() or not @examples.has(text) }
+  claim every text in @texts {
+    every other in without_blanks(@examples) { are_apart(other, text, @rules.distance) }
   }
-  claim every name in @admitted {
-    every other in without_blanks(@rules.taken) { are_apart(other, name, @rules.distance) }
+  claim every text in @texts {
+    every other in without_blanks(@rules.taken) { are_apart(other, text, @rules.distance) }
   }
-  claim every later in 0..@admitted.size {
-    every earlier in 0..later {
-      are_apart(@admitted[earlier], @admitted[later], @rules.distance)
-    }
+  claim every later in 0..@texts.size {
+    every earlier in 0..later { are_apart(@texts[earlier], @texts[later], @rules.distance) }
   }
-  claim every name in @admitted {
+  claim every text in @texts {
     every fragment in @rules.banned {
       fold_text(bare(fragment)).is_empty()
-        or not fold_text(name).contains(fold_text(bare(fragment)))
+        or not fold_text(text).contains(fold_text(bare(fragment)))
     }
   }
-  claim every name in @admitted {
+  claim every text in @texts {
     every fragment in @rules.banned {
-      bare(fragment).is_empty() or not (name.contains(bare(fragment)) or name.contains(fragment))
+      bare(fragment).is_empty() or not (text.contains(bare(fragment)) or text.contains(fragment))
     }
   }
 
 pub fn Filters.new(examples: [Text], take rules: Rules) -> Filters {
-  claim result.examples == examples and result.rules == old rules and result.admitted.size == 0
+  claim result.examples == examples and result.rules == old rules and result.texts.size == 0
 
+  for_people = Rosters { examples: Roster(examples), earlier: Roster(rules.taken) }
   Filters {
     bans: Bans(rules.banned),
-    example_roster: Roster(examples),
-    earlier_roster: Roster(rules.taken),
     rules,
     examples,
-    admitted: [],
     people: proof_only([]),
-    people_roster: none,
-    login_roster: none,
+    texts: [],
+    for_people,
+    for_user_names: none,
   }
 }
 
-// Returns the filter that rejects the name. If none does, it counts as an earlier name from now on.
-// `missed` is the first of its batch's standards that it misses.
-//
-// A user name has to pass twice. It's judged as it will come back, since "New Town" hides a
-// fragment or a copy that "newtown" doesn't. There the examples' own user names count as examples.
-// And its person is judged among the earlier people, so that a seed gives the same ones however
-// they're written.
+// Returns the filter that rejects a name. If none does, its text is now the last of `texts`, and it
+// counts as an earlier name from now on. `missed` is the first standard that the person misses.
 pub fn Filters.admit(
   edit self,
   person: Str,
   missed: Filter? = none,
-  user_name: Str? = none,
+  as_user_name: Bool = false,
 ) -> Filter? {
-  spec given = user_name else person
-  spec originals = if user_name is none { old @examples } else { with_logins(old @examples) }
+  spec text = text_of(person, as_user_name)
+  spec originals = if as_user_name { with_user_names(old @examples) } else { old @examples }
   claim result == first_of(
-    first_broken(given, missed, @rules, originals, old @admitted),
+    first_broken(text, missed, @rules, originals, old @texts),
     first_broken(person, missed, @rules, @examples, old @people),
   )
   claim if result is none { missed is none and unicode.nfc(person) == person }
-  claim @admitted == if result is none { old @admitted + [given] } else { old @admitted }
+  claim if result is none and as_user_name {
+    is_apart_from_user_names(text, @examples, @rules.distance)
+  }
+
+  claim @texts == if result is none { old @texts + [text] } else { old @texts }
   claim @people == if result is none { old @people + [person] } else { old @people }
   claim @rules == old @rules and @examples == old @examples
 
-  if user_name is not none and @people_roster is none { @people_roster = @earlier_roster }
-  if user_name is not none and @login_roster is none {
-    var logins = @example_roster
-    logins.add_lines(@examples.map(letters.user_name))
-    @login_roster = logins
-  }
-
-  name = user_name else person
-  var verdict = if user_name is not none and @login_roster is some(logins) {
-    @judge(name, missed, logins, @earlier_roster)
-  } else {
-    @judge(name, missed, @example_roster, @earlier_roster)
-  }
-
-  if @people_roster is some(people) {
-    verdict = first_of(verdict, @judge(person, missed, @example_roster, people))
-  }
-
-  if verdict is not none { return verdict }
-
-  @earlier_roster.add(name)
-  @admitted.push(name)
-  if edit @people_roster is some(people) { people.add(person) }
-  @people = proof_only(@people + [person])
-  none
+  if as_user_name { @admit_user_name(person, missed) } else { @admit_as_drafted(person, missed) }
 }
 
+// The text is the person, so it only needs judging again once some earlier texts are user names.
+fn Filters.admit_as_drafted(edit self, person: Str, missed: Filter?) -> Filter? {
+  var verdict = @judge(person, missed, @for_people.examples, @for_people.earlier)
+  if @for_user_names is some(rosters) {
+    verdict = first_of(@judge(person, missed, @for_people.examples, rosters.earlier), verdict)
+  }
+
+  if verdict is none { @remember(person, person) }
+  verdict
+}
+
+fn Filters.admit_user_name(edit self, person: Str, missed: Filter?) -> Filter? {
+  if @for_user_names is none { @for_user_names = @new_user_name_rosters() }
+  rosters = @for_user_names else panic("they've just been made")
+
+  text = letters.user_name(person)
+  verdict = first_of(
+    @judge(text, missed, rosters.examples, rosters.earlier),
+    @judge(person, missed, @for_people.examples, @for_people.earlier),
+  )
+
+  if verdict is none { @remember(person, text) }
+  verdict
+}
+
+// So far the earlier people are the earlier texts, so only the examples' user names are missing.
+fn Filters.new_user_name_rosters(self) -> Rosters {
+  proved require @for_user_names is none
+  claim result.are_for(with_user_names(@examples), @rules.taken, @texts)
+
+  var rosters = @for_people
+  rosters.examples.add_lines(@examples.map(letters.user_name))
+  rosters
+}
+
+// Counts both forms of a name as earlier ones from now on.
+fn Filters.remember(edit self, person: Str, take text: Text) {
+  proved require first_broken(text, none, @rules, @examples, @texts) is none
+  proved require @for_user_names is not none or text == person
+  claim @people == old @people + [person] and @texts == old @texts + [old text]
+  claim @rules == old @rules and @examples == old @examples
+
+  @for_people.earlier.add(person)
+  @people = proof_only(@people + [person])
+
+  if edit @for_user_names is some(rosters) { rosters.earlier.add(text) }
+  @texts.push(text)
+}
+
+// The first filter that rejects one form of a name.
 fn Filters.judge(self, name: Str, missed: Filter?, examples: Roster, earlier: Roster) -> Filter? {
+  claim result == first_broken_among(name, missed, @rules, examples.names, earlier.names)
+
   if @bans.forbids(name) { return :banned }
   if missed is not none { return missed }
 

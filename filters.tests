@@ -85,7 +85,7 @@ test "a blank example doesn't rule out short names" {
 }
 
 fn Filters.admit_user(edit self, person: Str, missed: Filter? = none) -> Filter? {
-  @admit(person, missed, letters.user_name(person))
+  @admit(person, missed, as_user_name: true)
 }
 
 test "a user name is rejected for a rule that its person doesn't break" {
@@ -97,7 +97,7 @@ test "a user name is rejected for a rule that its person doesn't break" {
   expect filters.admit_user("Mary Ann") is none
   expect filters.admit_user("Mar Yann") == :repeat
   expect filters.admit_user("Mar Yana") == :near_earlier
-  expect filters.admitted == ["maryann"]
+  expect filters.texts == ["maryann"]
 
   // None of those was remembered, and each is fine with its spaces.
   for person in ["New Town", "As H Ford", "Ash Fort", "An Na Lee", "Mar Yana"] {

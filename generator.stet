@@ -2,11 +2,10 @@
 import random { Rng }
 import unicode
 import ./drafter { Drafter }
-import ./filters { Filter, Filters, Rules, are_apart }
+import ./filters { Filter, Filters, Rules, is_apart_from_user_names, text_of }
 import ./letters { trimmed }
 import ./model { Model }
 import ./request { Request, RequestError }
-import ./roster { without_blanks }
 import ./standards { Standards, first_unmet }
 
 // `score` is what `Model.score` gives the text, or for a user name, the name before it was
@@ -88,7 +87,7 @@ pub fn Generator.new(take learned: Model, rules: Rules = Rules {}) -> Generator 
 
 // Every name that it has given out, in order. Pass them as `Rules.taken` to carry on in a later
 // run.
-pub fn Generator.given(self) -> [Text] { @filters.admitted }
+pub fn Generator.given(self) -> [Text] { @filters.texts }
 
 // Invents `wanted.count` names, or as many as it can before the attempts run out.
 pub fn Generator.invent(edit self, wanted: Request, edit rng: Rng) -> Batch fails RequestError
@@ -104,12 +103,10 @@ pub fn Generator.invent(edit self, wanted: Request, edit rng: Rng) -> Batch fail
     every name in result.names_so_far() { unicode.nfc(name.text) == name.text }
   }
 
-  // No user name could be taken for the login of someone among the examples.
+  // No user name could be taken for that of someone among the examples.
   claim if succeeds and wanted.user_names {
     every name in result.names_so_far() {
-      every login in without_blanks(@model.examples.map(letters.user_name)) {
-        are_apart(login, name.text, @filters.rules.distance)
-      }
+      is_apart_from_user_names(name.text, @model.examples, @filters.rules.distance)
     }
   }
 
@@ -145,13 +142,7 @@ pub fn Generator.invent(edit self, wanted: Request, edit rng: Rng) -> Batch fail
     missed == first_unmet(tried, (old @model).score(tried), wanted, old @model.lessons)
   }
 
-  claim before Filters.admit(_, tried, _, rewritten) {
-    if wanted.user_names {
-      rewritten is some(text) and text == letters.user_name(tried)
-    } else {
-      rewritten is none
-    }
-  }
+  claim before Filters.admit(_, _, _, as_user_name) { as_user_name == wanted.user_names }
 
   // The report is of what happened. `admit` claims that its answer is the first rule that's broken.
   claim if succeeds and result is :short(shortfall) {
@@ -170,6 +161,12 @@ pub fn Generator.invent(edit self, wanted: Request, edit rng: Rng) -> Batch fail
       is_name_of(name, @filters.people[known + at], wanted, @model)
     }
 
+    invariant if wanted.user_names {
+      every name in names {
+        is_apart_from_user_names(name.text, @model.examples, @filters.rules.distance)
+      }
+    }
+
     // Every attempt ends as a name or as one filter's rejection.
     invariant attempts == names.size + rejections.values().sum()
     invariant every filter: Filter {
@@ -180,13 +177,14 @@ pub fn Generator.invent(edit self, wanted: Request, edit rng: Rng) -> Batch fail
 
     // The filters see the whole name, just as the caller will.
     person = drafter.draft(@model, edit rng)
-    user_name: Text? = if wanted.user_names { letters.user_name(person) } else { none }
-    if @filters.admit(person, standards.first_missed(@model, person), user_name) is some(filter) {
+    missed = standards.first_missed(@model, person)
+    if @filters.admit(person, missed, wanted.user_names) is some(filter) {
       rejections.increment(filter)
     } else {
-      spec drafted = person
-      name = Name { score: @model.score(person), text: user_name else person }
-      prove is_name_of(name, drafted, wanted, @model)
+      text = @filters.texts.last() else panic("a name has just been admitted")
+      prove text == text_of(person, wanted.user_names)
+      name = Name { text, score: @model.score(person) }
+      prove is_name_of(name, person, wanted, @model)
       names.push(name)
     }
   }
@@ -199,7 +197,7 @@ pub fn Generator.invent(edit self, wanted: Request, edit rng: Rng) -> Batch fail
 spec fn is_name_of(name: Name, person: Str, wanted: Request, learned: Model) -> Bool {
   opaque
 
-  name.text == (if wanted.user_names { letters.user_name(person) } else { person })
+  name.text == text_of(person, wanted.user_names)
     and identical(name.score, learned.score(person))
     and wanted.is_framing(person)
     // The length is the same whether or not the caller joins accents before counting.

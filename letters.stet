@@ -71,6 +71,7 @@ fn stand_in(small: Char) -> Char {
 
 fn with_stand_ins(small: Str) -> Text {
   var text = ""
+  text.reserve(small.size)
   for letter in small.chars { text.push_char(stand_in(letter)) }
   text
 }
