@@ -1,7 +1,7 @@
 // What a model takes from its lists, as its batches and scores show.
 import namesmith { Batch, Generator, Model, Request, Rules, Style }
 import random
-import ../samples { english_towns, japanese_towns, towns }
+import ../samples { english_towns, greek_towns, japanese_towns, people, towns }
 import ./batches { batch_of, scored, texts }
 
 fn english_batch(before_first: Str) -> Batch {
@@ -18,6 +18,14 @@ test "a blend's names follow its weights" {
   var smith = Generator(Model.blend(styles), Rules { distance: 0 }), rng = random.new(1)
   names = texts(smith.invent(Request { count: 200 }, edit rng))
   expect 20 < names.count(name => not name.bytes.is_ascii()) < 80
+}
+
+test "a beginning or an ending shifts a blend's shares, as README.md says" {
+  blend = Model.blend([Style { names: people }, Style { names: greek_towns }])
+  (beginning, ending, with_greek) = each(("", "", 71), ("Dr ", "", 44), ("", " Jr", 16))
+  var smith = Generator(blend, Rules { distance: 0 }), rng = random.new(7)
+  names = texts(smith.invent(Request { count: 200, beginning, ending }, edit rng))
+  expect names.count(name => not name.bytes.is_ascii()) == with_greek
 }
 
 test "a seed keeps a blend's names and scores at a low order and a high one" {

@@ -138,6 +138,27 @@ test "an example's own user name can come back before an ending, unless the exam
   }
 }
 
+test "another person can have an example's user name before an ending, unless that's banned too" {
+  examples: List<Text> = ["Mary Ann Smith", "Maryann Jones"]
+  request = Request { count: 20, ending: "@example.com" }
+  expect texts(user_batch(request, examples, Rules { banned: examples }))
+    .has("maryannsmith@example.com")
+
+  rules = Rules { banned: examples + ["maryannsmith", "maryannjones"] }
+  addresses = texts(user_batch(request, examples, rules))
+  expect addresses.size == 20 and not addresses.has("maryannsmith@example.com")
+}
+
+test "a generator remembers the people behind its user names, but one that carries on doesn't" {
+  request = Request { count: 1, beginning: "Dr ", ending: " Jr" }
+  var smith = Generator(Model.learn(people)), rng = random.new(7), same_rng = random.new(7)
+  _ = smith.invent(Request { ..request, user_names: true }, edit rng)
+
+  person = texts(batch_of(request, examples: people, seed: 7))
+  expect texts(batch_of(request, Rules { taken: smith.given() }, people, seed: 7)) == person
+  expect texts(smith.invent(request, edit same_rng)) != person
+}
+
 test "an example with no weight blocks its own user name, but a taken name doesn't" {
   examples: List<Text> = ["Mary Ann Smith", "Maryann Jones"]
   blend = Model.blend([Style { names: examples }, Style { names: ["Mary Annanes"], weight: 0.0 }])
