@@ -29,7 +29,6 @@ These are the rules that neither SPEC.md nor README.md gives.
 - In an example, an ending or a scored text, a Σ with a letter of any alphabet directly before it and none directly after it counts as ς. An ending is taken to come after a letter, so the ending "Σ" is ς. In a beginning, Σ is always σ.
 
 ### Drafting
-- `:like_examples` runs from the shortest example's length to the longest's plus the beginning and the ending.
 - A space, a hyphen or an apostrophe is only invented after a letter that it follows in some example.
 - An example has the word break that ends my beginning if it has that very character, once or more. If no other start could reach the length and the ending, the examples that have it decide every time.
 - After that break, a word that starts "as any word might" also gets the case of a name's first letter. So with "Newcastle upon Tyne" among fifty towns, one batch can have both "New Warwick" and, at that example's share, "New tyne".

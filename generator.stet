@@ -86,7 +86,7 @@ pub fn Generator.new(take learned: Model, rules: Rules = Rules {}) -> Generator 
 }
 
 // Every name that it has given out, in order. Pass them as `Rules.taken` to carry on in a later
-// run.
+// run, with a new seed. That run won't know the people behind any user names.
 pub fn Generator.given(self) -> [Text] { @filters.texts }
 
 // Invents `wanted.count` names, or as many as it can before the attempts run out.
