@@ -15,6 +15,9 @@ import ./generator
 import ./model
 import ./request
 
+// Nothing calls these laws, but `stet add` would leave them out if they weren't imported.
+import ./unicode_laws
+
 // Learning, blending and scoring.
 pub type Model = model.Model
 pub type Style = model.Style
