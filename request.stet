@@ -158,6 +158,6 @@ fn Length.can_exceed(self, fixed: Int) -> Bool {
   match self {
     :like_examples => true
     :exactly(length) => length > fixed
-    :between(low, high) => max(low, fixed + 1) <= high
+    :between(low, high) => low <= high and high > fixed
   }
 }
