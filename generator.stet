@@ -156,11 +156,13 @@ pub fn Generator.invent(edit self, wanted: Request, edit rng: Rng) -> Batch fail
   standards = Standards(@model, wanted)
   var names = List<Name>(), rejections = Map<Filter, Int>(), attempts: Size = 0
   while names.size < wanted.count and attempts < wanted.attempt_limit() {
+    // The names so far belong to the people who were remembered last, in the same order.
     invariant @filters.people.size == known + names.size
     invariant every at, name in names {
       is_name_of(name, @filters.people[known + at], wanted, @model)
     }
 
+    // `admit` claims this of each user name that it lets through.
     invariant if wanted.user_names {
       every name in names {
         is_apart_from_user_names(name.text, @model.examples, @filters.rules.distance)
